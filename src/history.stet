@@ -1,0 +1,23 @@
+// What the history records about each trial, and how it's worded.
+
+// Why a trial was undone.
+pub type Reason = expired | restarted | requested(by: Text)
+
+pub type Action = started(by: Text, length: Duration) | confirmed(by: Text) | reverted(Reason)
+
+pub data Event { at: Moment, trial: Int, action: Action }
+
+pub fn Event.line(self) -> Text {
+  what: Text = match @action {
+    :started(by, length) => "started by {by}, for {length}"
+    :confirmed(by) => "confirmed by {by}"
+    :reverted(:expired) => "reverted: it wasn't confirmed in time"
+    :reverted(:restarted) => "reverted: the server restarted before it was confirmed"
+    :reverted(:requested(by)) => "reverted: {by} asked for that"
+  }
+
+  "{@at} trial {@trial} {what}"
+}
+
+expect Event { at: Moment.epoch(), trial: 3, action: :started("ann", 5m) }.line()
+  == "1970-01-01T00:00:00.000Z trial 3 started by ann, for 300s"
