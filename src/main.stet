@@ -1,4 +1,4 @@
-// console --listen HOST:PORT [--data DIR]
+// TOKENS=NAME:TOKEN,… console --listen HOST:PORT [--data DIR]
 //
 // An administration console whose settings undo themselves unless they're confirmed in time.
 // README.md lists the commands.
@@ -6,6 +6,7 @@ import cli
 import net
 import system
 import tasks
+import server/config
 import server/listener
 import server/saved_state
 import ./state { database }
@@ -21,19 +22,20 @@ data Options is cli.Cli {
 fn main() {
   system.private_file_modes()  // so that this machine's other users can't read what it saves
   options = cli.read<Options>("console")
+  tokens = config.tokens_from_env("TOKENS")
   folder: Path = options.data?.path() else "data"
   with saved_state.Store = database.open_in(folder) {
-    database.upkeep().run(() => serve(options.listen))
+    database.upkeep().run(() => serve(options.listen, tokens))
   }
 }
 
-fn serve(address: net.Address) {
+fn serve(address: net.Address, tokens: config.Tokens) {
   has_listened = listener.serve(
     address.host,
     address.port,
     talk.options,
     port => Console.line("listening on {address.line_with_port(port)}"),
-    connection => talk.handle_connection(edit connection),
+    connection => talk.handle_connection(edit connection, tokens),
     talk.send_goodbye,
   )
   if not has_listened { tasks.quit(1) }

@@ -1,10 +1,18 @@
 // These tests run the real main on a simulated network, disk and clock.
-import server/scenarios { checkpoint, send_sigterm, write_bytes }
+import server/scenarios { checkpoint, close, send_sigterm, wait, write_bytes }
 
 with scenarios
 
+const greeting = "Confirm or Revert Console. Sign in with `login TOKEN`.\n[login] "
+
+fn token_of(operator: Str) -> Text { "{operator}-0123456789abcdef" }
+
 fn with_server(scenario: fn()) {
-  scenarios.run(main, settings: ["--listen", "127.0.0.1:8090"], scenario)
+  scenarios.run(
+    main,
+    settings: ["--listen", "127.0.0.1:8090", "TOKENS=ann:{token_of("ann")},bo:{token_of("bo")}"],
+    scenario,
+  )
 }
 
 // Sends text on the named connection, which stays open, and returns what arrives within a second.
@@ -12,20 +20,65 @@ fn send(connection: Str, text: Str) -> Text {
   write_bytes(connection, text, 1s).bytes().utf8_lossy()
 }
 
+// Sends a line, and returns the reply without its prompt.
+fn ask(connection: Str, line: Str) -> Text {
+  send(connection, "{line}\n").lines().filter(each => not each.starts_with("[")).join("\n")
+}
+
+// Opens a new connection that has the operator's name, and returns what she's told.
+fn sign_in(operator: Str) -> Text {
+  expect send(operator, "") == greeting
+  welcome = ask(operator, "login {token_of(operator)}")
+  expect welcome.starts_with("Signed in as {operator}.")
+  welcome
+}
+
 test "a new server has no history" {
   with_server(() => {
-    expect send("a", "history\n") == "[view] There have been no trials.\n[view] "
+    _ = sign_in("ann")
+    expect send("ann", "history\n") == "There have been no trials.\n[view] "
+  })
+}
+
+test "anything but the right token closes the connection, and the lines after it aren't run" {
+  with_server(() => {
+    for (line, error) in [
+      ("history", "sign in first"),
+      ("", "sign in first"),
+      ("login", "sign in first"),
+      ("login ann", "wrong token"),
+      ("login {token_of("cy")}"[..], "wrong token"),
+    ] {
+      reply = write_bytes("stranger", "{line}\nhistory\n", 1s)
+      expect reply.bytes() == "{greeting}error: {error}\n"
+      expect reply.is_closed()
+      close("stranger")
+    }
+  })
+}
+
+test "a stranger may be idle for a minute, and an operator for an hour" {
+  with_server(() => {
+    idle = "\nerror: the connection was idle for too long\n"
+    _ = sign_in("ann")
+    expect send("stranger", "") == greeting
+    wait(2m)
+    expect send("stranger", "") == idle
+    wait(55m)
+    expect send("ann", "") == ""
+    wait(7m)
+    expect send("ann", "") == idle
   })
 }
 
 test "a shutdown doesn't wait for an idle client, and tells her" {
   with_server(() => {
-    expect send("a", "") == "[view] "
+    _ = sign_in("ann")
     since = checkpoint()
     send_sigterm()
     expect since.exit_codes() == [0]
     elapsed_ms = checkpoint().at - since.at
     expect elapsed_ms < 1000
-    expect send("a", "") == "\nerror: the server is stopping\n"
+    expect send("ann", "") == "\nerror: the server is stopping\n"
   })
 }

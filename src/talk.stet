@@ -1,16 +1,46 @@
 // Handles one connection: it reads each line, and sends the reply and then a prompt.
 import net
+import server/auth_throttle
+import server/config
 import server/listener
 import ./state { database }
 
 const max_line_size = 4_096
+const operator_idle_timeout = 1h  // Until she has signed in, the listener's minute applies.
 
 pub const options: listener.Options = listener.Options {
   shutdown_timeout: 4s,
   files_per_connection: 0,
 }
 
-pub fn handle_connection(edit connection: listener.Connection) {
+pub fn handle_connection(edit connection: listener.Connection, tokens: config.Tokens) {
+  operator = sign_in(edit connection, tokens) else return
+  connection.idle_timeout = operator_idle_timeout
+  serve_operator(edit connection, operator)
+}
+
+// Returns the operator's name. There's one try, since a client that sends anything else may be
+// speaking another protocol.
+fn sign_in(edit connection: listener.Connection, tokens: config.Tokens) -> Text? {
+  connection.send("Confirm or Revert Console. Sign in with `login TOKEN`.\n[login] ")
+  connection.mark_idle()
+  line = connection.read_line(max_line_size).utf8_lossy()
+  ["login", token] = line.words().list() else {
+    connection.send("error: sign in first\n")
+    return none
+  }
+
+  match auth_throttle.verify_token_text(connection.socket, token, tokens) {
+    :valid(name) => return name
+    :invalid => connection.send("error: wrong token\n")
+    :try_later => connection.send("error: too many wrong tokens, so try later\n")
+  }
+
+  none
+}
+
+fn serve_operator(edit connection: listener.Connection, operator: Str) {
+  connection.send("Signed in as {operator}.\n")
   loop {
     connection.send("[view] ")
     connection.mark_idle()  // A shutdown doesn't wait for a connection that is between requests.
