@@ -40,6 +40,24 @@ test "a new server has no history" {
   })
 }
 
+test "a command may be abbreviated, and a mistake leaves the connection open" {
+  with_server(() => {
+    _ = sign_in("ann")
+    expect ask("ann", "hi 5") == "There have been no trials."
+    expect ask("ann", "h") == "error: `h` is ambiguous: help, history"
+    expect ask("ann", "hx") == "error: there's no command `hx` here"
+    expect ask("ann", "hi 0") == "error: usage: history [COUNT]"
+    expect ask("ann", "quit now") == "error: usage: quit"
+    expect send("ann", "\r\n") == "[view] "
+    expect ask("ann", "he")
+      .lines()
+      .any(line => line.words().list() == ["quit", "Close", "the", "connection"])
+
+    reply = write_bytes("ann", "q\nhistory\n", 1s)
+    expect reply.bytes() == "Goodbye.\n" and reply.is_closed()
+  })
+}
+
 test "anything but the right token closes the connection, and the lines after it aren't run" {
   with_server(() => {
     for (line, error) in [

@@ -3,7 +3,7 @@ import net
 import server/auth_throttle
 import server/config
 import server/listener
-import ./state { database }
+import ./session { Session }
 
 const max_line_size = 4_096
 const operator_idle_timeout = 1h  // Until she has signed in, the listener's minute applies.
@@ -40,17 +40,13 @@ fn sign_in(edit connection: listener.Connection, tokens: config.Tokens) -> Text?
 }
 
 fn serve_operator(edit connection: listener.Connection, operator: Str) {
-  connection.send("Signed in as {operator}.\n")
-  loop {
-    connection.send("[view] ")
+  var session = Session(operator)
+  connection.send(session.welcome())
+  while not session.has_quit {
+    connection.send(session.prompt())
     connection.mark_idle()  // A shutdown doesn't wait for a connection that is between requests.
-    if connection.read_line(max_line_size) != "history" {
-      return connection.send("error: unknown command\n")
-    }
-
-    events = database.state().latest_events(20)
-    if events.is_empty() { connection.send("There have been no trials.\n") }
-    for event in events { connection.send("{event.line()}\n") }
+    line = connection.read_line(max_line_size)
+    connection.send(session.respond(line))
   }
 }
 
