@@ -24,4 +24,4 @@ pub fn split(line: [u8]) -> List<Text> {
   words
 }
 
-fn is_printable(text: Str) -> Bool { not text.chars.any(char => char.is_unsafe_to_print()) }
+pub fn is_printable(text: Str) -> Bool { not text.chars.any(char => char.is_unsafe_to_print()) }

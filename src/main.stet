@@ -1,31 +1,45 @@
-// TOKENS=NAME:TOKEN,… console --listen HOST:PORT [--data DIR]
+// TOKENS=NAME:TOKEN,… console --listen HOST:PORT --schema FILE [--data DIR]
 //
 // An administration console whose settings undo themselves unless they're confirmed in time.
 // README.md lists the commands.
 import cli
 import net
+import settings
 import system
 import tasks
 import server/config
 import server/listener
 import server/saved_state
+import ./refusal { Refusal }
+import ./schema { Schema }
+import ./schema_file
 import ./state { database }
 import ./talk
 
 data Options is cli.Cli {
   listen: net.Address,  // where operators connect
+  schema: cli.File,     // the JSON file that describes the tree of settings
   data: cli.File?,      // the folder that holds the settings and their history (data by default)
 }
 
-// The exit code is 2 for a bad option, 3 if the data is in use, 4 if it's damaged, and 1 for any
-// other failure.
+// The exit code is 2 for a bad option or schema, 3 if the data is in use, 4 if it's damaged, and 1
+// for any other failure.
 fn main() {
   system.private_file_modes()  // so that this machine's other users can't read what it saves
   options = cli.read<Options>("console")
   tokens = config.tokens_from_env("TOKENS")
+  _schema = load_schema(options.schema.path())
   folder: Path = options.data?.path() else "data"
   with saved_state.Store = database.open_in(folder) {
     database.upkeep().run(() => serve(options.listen, tokens))
+  }
+}
+
+fn load_schema(file: Path) -> Schema {
+  schema_file.build(
+    settings.json_file<List<schema_file.Declaration>>(file)
+  ) catch Refusal(refused) {
+    fail config.exit_error(2, "the schema is wrong: {refused.message}")
   }
 }
 

@@ -1,5 +1,6 @@
 // These tests run the real main on a simulated network, disk and clock.
-import server/scenarios { checkpoint, close, send_sigterm, wait, write_bytes }
+import server/scenarios { checkpoint, close, run_command, send_sigterm, wait, write_bytes }
+import ./examples { schema_text }
 
 with scenarios
 
@@ -10,7 +11,17 @@ fn token_of(operator: Str) -> Text { "{operator}-0123456789abcdef" }
 fn with_server(scenario: fn()) {
   scenarios.run(
     main,
-    settings: ["--listen", "127.0.0.1:8090", "TOKENS=ann:{token_of("ann")},bo:{token_of("bo")}"],
+    settings: [
+      "--listen",
+      "127.0.0.1:8090",
+      "--schema",
+      "schema.json",
+      "TOKENS=ann:{token_of("ann")},bo:{token_of("bo")}",
+    ],
+    files: [
+      ("schema.json", schema_text),
+      ("twice.json", `[{"name":"a","type":"text"},{"name":"a","type":"text"}]`),
+    ],
     scenario,
   )
 }
@@ -31,6 +42,17 @@ fn sign_in(operator: Str) -> Text {
   welcome = ask(operator, "login {token_of(operator)}")
   expect welcome.starts_with("Signed in as {operator}.")
   welcome
+}
+
+test "the server doesn't start with a schema that's wrong or missing" {
+  with_server(() => {
+    send_sigterm()
+    for (file, complaint) in [("twice.json", "has `a` twice"), ("absent.json", "absent.json")] {
+      since = checkpoint()
+      expect run_command("--listen 127.0.0.1:8090 --schema {file}").exit_code == 2
+      expect since.was_logged(complaint)
+    }
+  })
 }
 
 test "a new server has no history" {

@@ -1,0 +1,14 @@
+// What several modules' tests share.
+import json
+import ./schema { Schema }
+import ./schema_file { Declaration }
+
+pub const schema_text: [u8] = embed "../schema.json"
+
+pub fn schema_of(text: [u8]) -> Schema {
+  schema_file.build(json.decode_strict<List<Declaration>>(text))
+}
+
+pub fn example_schema() -> Schema {
+  schema_of(schema_text) catch e { panic("the example schema is wrong") }
+}
