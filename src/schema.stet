@@ -1,4 +1,6 @@
 // The schema, which says what a tree of settings may hold.
+import ./abbreviation
+import ./tree { Place }
 import ./values { ValueType }
 
 pub data Node { name: Text, help: Text, shape: Shape }
@@ -9,3 +11,41 @@ pub type Shape = section(List<Node>) | list(List<Node>) | setting(Setting)
 pub data Setting { value_type: ValueType, is_required: Bool }
 
 pub data Schema { nodes: List<Node> }
+
+// What's at a place. An item and a section have the same kind of contents, and a list has items.
+pub type Found = section([Node]) | list([Node]) | item([Node]) | setting(read Setting)
+
+pub data Target {
+  place: Place,        // It has no abbreviations.
+  items: List<Place>,  // The items that it's in, and itself if it's one.
+  found: Found,
+  rest: [Text],  // The words that came after a setting's name.
+}
+
+// Follows words down from the top. Any of the schema's names may be abbreviated. An item's name
+// can't be, since a new name has to be able to begin as an old one does.
+pub fn Schema.follow(self, words: [Text]) -> Target {
+  var place = Place(), items = List<Place>(), found: Found = :section(@nodes)
+  for word in words {
+    match found {
+      :section(nodes) | :item(nodes) => {
+        node = nodes[abbreviation.expand(word, nodes.map(each => each.name), "setting or section")]
+        place.push(node.name)
+        found = match node.shape {
+          :section(inner) => :section(inner)
+          :list(inner) => :list(inner)
+          :setting(setting) => :setting(setting)
+        }
+      }
+      :list(nodes) => {
+        values.check_name(word)
+        place.push(word)
+        items.push(place)
+        found = :item(nodes)
+      }
+      :setting(_) => break
+    }
+  }
+
+  Target { place, items, found, rest: words[place.size..] }
+}

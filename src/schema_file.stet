@@ -42,7 +42,7 @@ fn build_nodes(declarations: [Declaration], parent: Place, top: [Declaration]) -
   check_names(declarations.map(declaration => declaration.name), parent)
 
   declarations.map(declaration => {
-    place = parent + [declaration.name]
+    place = copy parent + [declaration.name]
     if not commands.is_printable(declaration.help) {
       fail mistake(place, "has a control character in its help")
     }
