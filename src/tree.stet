@@ -7,3 +7,5 @@ pub type Place = List<Text>
 pub type Entry = item | value(Text) | reference(target: Place)
 
 pub type Tree = Map<Place, Entry>
+
+pub const max_entries = 10_000  // Each value and each item counts as one.
