@@ -1,18 +1,60 @@
-// The commands, and how a line is split into words.
+// The commands of each mode, and how a line is split into words.
 import shlex
 import ./abbreviation
 import ./refusal { refusal }
+import ./tree { Place }
 
-pub table Command | word: Str | operands: Str | summary: Str {
-  help            | "help"    | ""            | "List these commands"
-  history         | "history" | "[COUNT]"     | "Show how the latest trials began and ended"
-  quit            | "quit"    | ""            | "Close the connection"
+// An operator edits at the top of the tree, or in a section or an item.
+pub type Mode = viewing | editing(Place)
+
+// Returns the place that a command's operands start from.
+pub fn Mode.place(self) -> Place {
+  if self is :editing(place) { place } else { [] }
+}
+
+pub type Scope = everywhere | viewing | editing | nested
+
+pub table Command | word: Str   | operands: Str | scope: Scope | summary: Str {
+  configure       | "configure" | ""            | :viewing     | "Begin editing a draft"
+  descend         | "edit"      | "PLACE"       | :editing     | "Go into a section or an item"
+  up              | "up"        | ""            | :nested      | "Go out by one level"
+  top             | "top"       | ""            | :nested      | "Go out to the top"
+  exit            | "exit"      | ""            | :editing     | "Stop editing, and keep the draft"
+  help            | "help"      | ""            | :everywhere  | "List this mode's commands"
+  history         | "history"   | "[COUNT]"     | :everywhere  | "Show how the latest trials began and ended"
+  quit            | "quit"      | ""            | :everywhere  | "Close the connection"
 }
 
 pub fn Command.usage(self) -> Text { "{@word} {@operands}".trim_end() }
 
-pub fn find(word: Str) -> Command {
-  Command.all[abbreviation.expand(word, Command.all.map(command => "{command.word}"), "command")]
+// This goes by the usage, where brackets mark what's optional. The command checks the rest.
+pub fn Command.accepts(self, operand_count: Size) -> Bool {
+  if operand_count > 0 { return not @operands.is_empty() }
+  @operands.is_empty() or @operands.starts_with("[")
+}
+
+fn Command.is_in(self, mode: Mode) -> Bool {
+  match @scope {
+    :everywhere => true
+    :viewing => mode is :viewing
+    :editing => mode is :editing(_)
+    :nested => mode is :editing(place) and not place.is_empty()
+  }
+}
+
+pub fn of_mode(mode: Mode) -> List<Command> { Command.all.filter(command => command.is_in(mode)) }
+
+pub fn find(word: Str, mode: Mode) -> Command {
+  // **Abbreviations.** One is accepted only when it matches one command in the current mode.
+  claim if succeeds { result.is_in(mode) and result.word.starts_with(word) }
+  claim if succeeds and result.word != word {
+    every other: Command {
+      if other.is_in(mode) and other.word.starts_with(word) { other == result }
+    }
+  }
+
+  commands = of_mode(mode)
+  commands[abbreviation.expand(word, commands.map(command => "{command.word}"), "command")]
 }
 
 // Words are quoted as in a shell. They end up on other operators' screens, so they can't hold

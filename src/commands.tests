@@ -1,5 +1,26 @@
 import ./refusal { Refusal }
 
+test "an abbreviation is matched against the current mode's commands alone" {
+  expect find("ex", :editing([])) == :exit
+  expect find("e", :editing([])) fails Refusal { message: "`e` is ambiguous: edit, exit" }
+  expect find("ex", :viewing) fails Refusal { message: "there's no command `ex` here" }
+  expect find("u", :editing(["system"])) == :up
+  expect find("u", :editing([])) fails Refusal { .. }
+}
+
+test "every start of every command is accepted exactly where no other command begins with it" {
+  mode = each(Mode.viewing, Mode.editing([]), Mode.editing(["system"]))
+  for command in Command.all {
+    for size in 0..=command.word.size {
+      word = command.word[..size]
+      match of_mode(mode).filter(other => other.word.starts_with(word)) {
+        [only] => expect find(word, mode) == only
+        else => expect find(word, mode) fails Refusal { .. }
+      }
+    }
+  }
+}
+
 expect split(" set \t name 'a b' \"ann's\" #3 ") == ["set", "name", "a b", "ann's", "#3"]
 expect split("").is_empty()
 expect split("set name ann's") fails Refusal { message: "a quote or a backslash is unfinished" }

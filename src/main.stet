@@ -28,10 +28,10 @@ fn main() {
   system.private_file_modes()  // so that this machine's other users can't read what it saves
   options = cli.read<Options>("console")
   tokens = config.tokens_from_env("TOKENS")
-  _schema = load_schema(options.schema.path())
+  schema = load_schema(options.schema.path())
   folder: Path = options.data?.path() else "data"
   with saved_state.Store = database.open_in(folder) {
-    database.upkeep().run(() => serve(options.listen, tokens))
+    database.upkeep().run(() => serve(options.listen, schema, tokens))
   }
 }
 
@@ -43,13 +43,13 @@ fn load_schema(file: Path) -> Schema {
   }
 }
 
-fn serve(address: net.Address, tokens: config.Tokens) {
+fn serve(address: net.Address, schema: Schema, tokens: config.Tokens) {
   has_listened = listener.serve(
     address.host,
     address.port,
     talk.options,
     port => Console.line("listening on {address.line_with_port(port)}"),
-    connection => talk.handle_connection(edit connection, tokens),
+    connection => talk.handle_connection(edit connection, schema, tokens),
     talk.send_goodbye,
   )
   if not has_listened { tasks.quit(1) }

@@ -80,6 +80,29 @@ test "a command may be abbreviated, and a mistake leaves the connection open" {
   })
 }
 
+test "the prompt follows an operator down the tree and out again" {
+  with_server(() => {
+    _ = sign_in("ann")
+    for (line, reply) in [
+      ("edit system", "error: there's no command `edit` here\n[view] "),
+      ("configure", "[edit] "),
+      ("up", "error: there's no command `up` here\n[edit] "),
+      ("edit", "error: usage: edit PLACE\n[edit] "),
+      ("ed int", "error: `interface` needs an item's name\n[edit] "),
+      ("ed sys host", "error: `system hostname` is a setting, so use `set`\n[edit] "),
+      ("ed fi fi guard", "[edit firewall filter guard] "),
+      ("ed r 10", "[edit firewall filter guard rule 10] "),
+      ("u", "[edit firewall filter guard] "),
+      ("u", "[edit firewall] "),
+      ("top", "[edit] "),
+      ("ed s s", "[edit system ssh] "),
+      ("exit", "[view] "),
+    ] {
+      expect send("ann", "{line}\n") == reply
+    }
+  })
+}
+
 test "anything but the right token closes the connection, and the lines after it aren't run" {
   with_server(() => {
     for (line, error) in [

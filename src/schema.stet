@@ -1,5 +1,6 @@
 // The schema, which says what a tree of settings may hold.
 import ./abbreviation
+import ./refusal { refusal }
 import ./tree { Place }
 import ./values { ValueType }
 
@@ -48,4 +49,22 @@ pub fn Schema.follow(self, words: [Text]) -> Target {
   }
 
   Target { place, items, found, rest: words[place.size..] }
+}
+
+// Returns the place that the words lead to, if an operator can go into it.
+pub fn Schema.section_or_item(self, words: [Text]) -> Place {
+  target = @follow(words)
+  match target.found {
+    :section(_) | :item(_) => target.place
+    :list(_) => fail refusal("`{target.place.join(" ")}` needs an item's name")
+    :setting(_) => fail refusal("`{target.place.join(" ")}` is a setting, so use `set`")
+  }
+}
+
+// Returns the section or item that holds another one.
+pub fn Schema.parent_of(self, place: Place) -> Place {
+  require not place.is_empty()
+
+  own_words = if @follow(place).found is :item(_) { 2 } else { 1 }
+  place[..place.size - own_words]
 }

@@ -1,38 +1,56 @@
 // One operator's session, and what each command does to it. Every line of a reply ends in a
 // newline, and none begins with `[`, which marks the prompt.
-import ./commands { Command }
+import ./commands { Command, Mode }
 import ./help
 import ./refusal { refusal, Refusal }
+import ./schema { Schema }
 import ./state { database }
 
 const default_history_size = 20
 
-pub type Session { operator: Text, pub readonly has_quit: Bool = false }
+pub type Session { operator: Text, mode: Mode = :viewing, pub readonly has_quit: Bool = false }
 
 pub fn Session.new(operator: Str) -> Session { Session { operator } }
 
 pub fn Session.welcome(self) -> Text { "Signed in as {@operator}. Type `help` for the commands.\n" }
 
-pub fn Session.prompt(self) -> Text { "[view] " }
-
-pub fn Session.respond(edit self, line: [u8]) -> Text {
-  @run_line(line) catch Refusal(refused) { "error: {refused.message}\n" }
+pub fn Session.prompt(self) -> Text {
+  match @mode {
+    :viewing => "[view] "
+    :editing([]) => "[edit] "
+    :editing(place) => "[edit {place.join(" ")}] "
+  }
 }
 
-fn Session.run_line(edit self, line: [u8]) -> Text {
-  words = commands.split(line)
-  command = commands.find(words.first() else return "")
-  operands = words[1..]
-  if command.operands.is_empty() and not operands.is_empty() { fail wrong_usage(command) }
+pub fn Session.respond(edit self, schema: Schema, line: [u8]) -> Text {
+  @run_line(schema, line) catch Refusal(refused) { "error: {refused.message}\n" }
+}
 
+fn Session.run_line(edit self, schema: Schema, line: [u8]) -> Text {
+  words = commands.split(line)
+  command = commands.find(words.first() else return "", @mode)
+  operands = words[1..]
+  if not command.accepts(operands.size) { fail wrong_usage(command) }
+
+  // Where a command takes a place, these are the words that lead to it from the top.
+  from_top = @mode.place() + operands
   match command {
-    :help => help.list_commands(Command.all)
+    :configure | :top => @enter(:editing([]))
+    :descend => @enter(:editing(schema.section_or_item(from_top)))
+    :up => @enter(:editing(schema.parent_of(@mode.place())))
+    :exit => @enter(:viewing)
+    :help => help.list_commands(commands.of_mode(@mode))
     :history => list_history(operands)
     :quit => {
       @has_quit = true
       "Goodbye.\n"
     }
   }
+}
+
+fn Session.enter(edit self, take mode: Mode) -> Text {
+  @mode = mode
+  ""
 }
 
 fn wrong_usage(command: Command) -> Refusal { refusal("usage: {command.usage()}") }

@@ -3,6 +3,7 @@ import net
 import server/auth_throttle
 import server/config
 import server/listener
+import ./schema { Schema }
 import ./session { Session }
 
 const max_line_size = 4_096
@@ -13,10 +14,14 @@ pub const options: listener.Options = listener.Options {
   files_per_connection: 0,
 }
 
-pub fn handle_connection(edit connection: listener.Connection, tokens: config.Tokens) {
+pub fn handle_connection(
+  edit connection: listener.Connection,
+  schema: Schema,
+  tokens: config.Tokens,
+) {
   operator = sign_in(edit connection, tokens) else return
   connection.idle_timeout = operator_idle_timeout
-  serve_operator(edit connection, operator)
+  serve_operator(edit connection, schema, operator)
 }
 
 // Returns the operator's name. There's one try, since a client that sends anything else may be
@@ -39,14 +44,14 @@ fn sign_in(edit connection: listener.Connection, tokens: config.Tokens) -> Text?
   none
 }
 
-fn serve_operator(edit connection: listener.Connection, operator: Str) {
+fn serve_operator(edit connection: listener.Connection, schema: Schema, operator: Str) {
   var session = Session(operator)
   connection.send(session.welcome())
   while not session.has_quit {
     connection.send(session.prompt())
     connection.mark_idle()  // A shutdown doesn't wait for a connection that is between requests.
     line = connection.read_line(max_line_size)
-    connection.send(session.respond(line))
+    connection.send(session.respond(schema, line))
   }
 }
 
