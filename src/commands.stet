@@ -14,15 +14,19 @@ pub fn Mode.place(self) -> Place {
 
 pub type Scope = everywhere | viewing | editing | nested
 
-pub table Command | word: Str   | operands: Str | scope: Scope | summary: Str {
-  configure       | "configure" | ""            | :viewing     | "Begin editing a draft"
-  descend         | "edit"      | "PLACE"       | :editing     | "Go into a section or an item"
-  up              | "up"        | ""            | :nested      | "Go out by one level"
-  top             | "top"       | ""            | :nested      | "Go out to the top"
-  exit            | "exit"      | ""            | :editing     | "Stop editing, and keep the draft"
-  help            | "help"      | ""            | :everywhere  | "List this mode's commands"
-  history         | "history"   | "[COUNT]"     | :everywhere  | "Show how the latest trials began and ended"
-  quit            | "quit"      | ""            | :everywhere  | "Close the connection"
+pub table Command | word: Str   | operands: Str   | scope: Scope | summary: Str {
+  configure       | "configure" | ""              | :viewing     | "Begin editing a draft"
+  show            | "show"      | "[PLACE]"       | :everywhere  | "Show the live settings, or while editing, the draft"
+  set             | "set"       | "PLACE [VALUE]" | :editing     | "Set a value, or add an item"
+  delete          | "delete"    | "PLACE"         | :editing     | "Delete a place and all that's under it"
+  discard         | "discard"   | ""              | :editing     | "Drop all of the draft's edits"
+  descend         | "edit"      | "PLACE"         | :editing     | "Go into a section or an item"
+  up              | "up"        | ""              | :nested      | "Go out by one level"
+  top             | "top"       | ""              | :nested      | "Go out to the top"
+  exit            | "exit"      | ""              | :editing     | "Stop editing, and keep the draft"
+  help            | "help"      | ""              | :everywhere  | "List this mode's commands"
+  history         | "history"   | "[COUNT]"       | :everywhere  | "Show how the latest trials began and ended"
+  quit            | "quit"      | ""              | :everywhere  | "Close the connection"
 }
 
 pub fn Command.usage(self) -> Text { "{@word} {@operands}".trim_end() }

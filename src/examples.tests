@@ -1,8 +1,10 @@
 // What several modules' tests share.
 import json
+import ./draft { Draft }
+import ./editing
 import ./schema { Schema }
 import ./schema_file { Declaration }
-import ./tree { Place }
+import ./tree { Place, Tree }
 
 pub const schema_text: [u8] = embed "../schema.json"
 
@@ -15,3 +17,16 @@ pub fn example_schema() -> Schema {
 }
 
 pub fn place_of(text: Str) -> Place { text.words().map(word => "{word}") }
+
+// Each line is what would follow `set`.
+pub fn draft_with(lines: [Str]) -> Draft {
+  schema = example_schema()
+  var draft = Draft()
+  for line in lines {
+    editing.set(edit draft, schema, place_of(line)) catch _ { panic("a wrong example") }
+  }
+
+  draft
+}
+
+pub fn tree_with(lines: [Str]) -> Tree { draft_with(lines).applied_to(Map()) }

@@ -36,6 +36,11 @@ fn ask(connection: Str, line: Str) -> Text {
   send(connection, "{line}\n").lines().filter(each => not each.starts_with("[")).join("\n")
 }
 
+// Sends lines that have to succeed with nothing to say.
+fn enter(connection: Str, lines: [Str]) {
+  for line in lines { expect ask(connection, line) == "" }
+}
+
 // Opens a new connection that has the operator's name, and returns what she's told.
 fn sign_in(operator: Str) -> Text {
   expect send(operator, "") == greeting
@@ -100,6 +105,27 @@ test "the prompt follows an operator down the tree and out again" {
     ] {
       expect send("ann", "{line}\n") == reply
     }
+  })
+}
+
+test "a draft is edited from the current mode, and only its author sees it" {
+  with_server(() => {
+    for operator in ["ann", "bo"] { _ = sign_in(operator) }
+    enter("ann", ["configure", "se sys host gate", "ed int eth0", "se m 1500", `se d "ann's link"`])
+    expect ask("ann", "sh d") == `interface eth0 description 'ann'\''s link'`
+    enter("ann", ["del d"])
+    expect ask("ann", "show") == "interface eth0\ninterface eth0 mtu 1500"
+
+    enter("bo", ["configure"])
+    expect ask("bo", "show") == "Nothing is set."
+    enter("ann", ["exit"])
+    expect ask("ann", "show") == "Nothing is set."
+    expect ask("ann", "quit") == "error: your draft would be lost, so `discard` it first"
+
+    enter("ann", ["configure"])
+    expect ask("ann", "show system") == "system hostname gate"
+    enter("ann", ["discard"])
+    expect ask("ann", "quit") == "Goodbye."
   })
 }
 

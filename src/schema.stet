@@ -51,6 +51,16 @@ pub fn Schema.follow(self, words: [Text]) -> Target {
   Target { place, items, found, rest: words[place.size..] }
 }
 
+// Returns the place that the words lead to, with none left over.
+pub fn Schema.place_of(self, words: [Text]) -> Place {
+  target = @follow(words)
+  if not target.rest.is_empty() {
+    fail refusal("`{target.place.join(" ")}` has nothing under it")
+  }
+
+  target.place
+}
+
 // Returns the place that the words lead to, if an operator can go into it.
 pub fn Schema.section_or_item(self, words: [Text]) -> Place {
   target = @follow(words)

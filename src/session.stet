@@ -1,14 +1,22 @@
 // One operator's session, and what each command does to it. Every line of a reply ends in a
 // newline, and none begins with `[`, which marks the prompt.
 import ./commands { Command, Mode }
+import ./draft { Draft }
+import ./editing
 import ./help
 import ./refusal { refusal, Refusal }
 import ./schema { Schema }
 import ./state { database }
+import ./tree { Place, Tree }
 
 const default_history_size = 20
 
-pub type Session { operator: Text, mode: Mode = :viewing, pub readonly has_quit: Bool = false }
+pub type Session {
+  operator: Text,
+  mode: Mode = :viewing,
+  draft: Draft = Draft(),
+  pub readonly has_quit: Bool = false,
+}
 
 pub fn Session.new(operator: Str) -> Session { Session { operator } }
 
@@ -34,23 +42,42 @@ fn Session.run_line(edit self, schema: Schema, line: [u8]) -> Text {
 
   // Where a command takes a place, these are the words that lead to it from the top.
   from_top = @mode.place() + operands
+  state = database.state()
+  live = state.live
   match command {
-    :configure | :top => @enter(:editing([]))
-    :descend => @enter(:editing(schema.section_or_item(from_top)))
-    :up => @enter(:editing(schema.parent_of(@mode.place())))
-    :exit => @enter(:viewing)
-    :help => help.list_commands(commands.of_mode(@mode))
-    :history => list_history(operands)
-    :quit => {
-      @has_quit = true
-      "Goodbye.\n"
-    }
+    :configure | :top => @mode = :editing([])
+    :descend => @mode = :editing(schema.section_or_item(from_top))
+    :up => @mode = :editing(schema.parent_of(@mode.place()))
+    :exit => @mode = :viewing
+    :show => return @show(live, schema.place_of(from_top))
+    :set => editing.set(edit @draft, schema, from_top)
+    :delete => editing.delete(edit @draft, schema, live, from_top)
+    :discard => @draft = Draft()
+    :help => return help.list_commands(commands.of_mode(@mode))
+    :history => return list_history(operands)
+    :quit => return @quit(live)
   }
+
+  ""
 }
 
-fn Session.enter(edit self, take mode: Mode) -> Text {
-  @mode = mode
-  ""
+fn Session.show(self, live: Tree, top: Place) -> Text {
+  listing = if @mode is :viewing {
+    tree.listing(live, top)
+  } else {
+    tree.listing(@draft.applied_to(live), top)
+  }
+
+  if listing.is_empty() { "Nothing is set.\n" } else { listing }
+}
+
+fn Session.quit(edit self, live: Tree) -> Text {
+  if @draft.applied_to(live) != live {
+    fail refusal("your draft would be lost, so `discard` it first")
+  }
+
+  @has_quit = true
+  "Goodbye.\n"
 }
 
 fn wrong_usage(command: Command) -> Refusal { refusal("usage: {command.usage()}") }

@@ -2,10 +2,12 @@
 import server/saved_state
 import server/store
 import ./history { Event }
+import ./tree { Tree }
 
 const max_events = 100_000  // Older ones are dropped.
 
 pub type State {
+  pub readonly live: Tree = Map(),
   events: store.Table<Int, Event> = store.Table(),  // They're numbered from 1.
   pub readonly event_count: Int = 0,                // It includes those that were dropped.
 }

@@ -1,4 +1,5 @@
 // A tree of settings, kept as a flat map from each place to what's there.
+import shlex
 
 // The words that lead from the top of the tree, as in `interface eth0 mtu`.
 pub type Place = List<Text>
@@ -9,3 +10,18 @@ pub type Entry = item | value(Text) | reference(target: Place)
 pub type Tree = Map<Place, Entry>
 
 pub const max_entries = 10_000  // Each value and each item counts as one.
+
+// Returns what an operator would type after `set` to make this entry.
+pub fn Entry.line(self, place: Place) -> Text {
+  match self {
+    :item => place.join(" ")
+    :value(text) => "{place.join(" ")} {shlex.quote(text)}"
+    :reference(target) => "{place.join(" ")} {target[target.size - 1]}"
+  }
+}
+
+// Returns a line for each entry at `top` or under it.
+pub fn listing(tree: Tree, top: Place) -> Text {
+  places = tree.keys().filter(place => place.starts_with(top)).sorted()
+  places.map(place => "{tree[place].line(place)}\n").join("")
+}
