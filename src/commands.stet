@@ -19,6 +19,7 @@ pub table Command | word: Str   | operands: Str   | scope: Scope | summary: Str 
   show            | "show"      | "[PLACE]"       | :everywhere  | "Show the live settings, or while editing, the draft"
   set             | "set"       | "PLACE [VALUE]" | :editing     | "Set a value, or add an item"
   delete          | "delete"    | "PLACE"         | :editing     | "Delete a place and all that's under it"
+  diff            | "diff"      | ""              | :editing     | "Compare the whole draft with the live settings"
   discard         | "discard"   | ""              | :editing     | "Drop all of the draft's edits"
   descend         | "edit"      | "PLACE"         | :editing     | "Go into a section or an item"
   up              | "up"        | ""              | :nested      | "Go out by one level"
@@ -46,7 +47,11 @@ fn Command.is_in(self, mode: Mode) -> Bool {
   }
 }
 
-pub fn of_mode(mode: Mode) -> List<Command> { Command.all.filter(command => command.is_in(mode)) }
+pub fn of_mode(mode: Mode) -> List<Command> {
+  claim every command: Command { result.has(command) == command.is_in(mode) }
+
+  Command.all.filter(command => command.is_in(mode))
+}
 
 pub fn find(word: Str, mode: Mode) -> Command {
   // **Abbreviations.** One is accepted only when it matches one command in the current mode.
@@ -57,8 +62,20 @@ pub fn find(word: Str, mode: Mode) -> Command {
     }
   }
 
-  commands = of_mode(mode)
-  commands[abbreviation.expand(word, commands.map(command => "{command.word}"), "command")]
+  choose(word, of_mode(mode))
+}
+
+fn choose(word: Str, commands: [Command]) -> Command {
+  claim if succeeds { commands.has(result) and result.word.starts_with(word) }
+  claim if succeeds and result.word != word {
+    every other in commands {
+      if other.word.starts_with(word) { other == result }
+    }
+  }
+
+  words = commands.map(command => Text(command.word))
+  prove every at in 0..commands.size { words[at] == commands[at].word }
+  commands[abbreviation.expand(word, words, "command")]
 }
 
 // Words are quoted as in a shell. They end up on other operators' screens, so they can't hold

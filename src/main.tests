@@ -124,7 +124,10 @@ test "a draft is edited from the current mode, and only its author sees it" {
 
     enter("ann", ["configure"])
     expect ask("ann", "show system") == "system hostname gate"
+    expect ask("ann", "diff")
+      == "+ interface eth0\n+ interface eth0 mtu 1500\n+ system hostname gate"
     enter("ann", ["discard"])
+    expect ask("ann", "diff") == "The draft changes nothing."
     expect ask("ann", "quit") == "Goodbye."
   })
 }

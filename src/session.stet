@@ -52,6 +52,7 @@ fn Session.run_line(edit self, schema: Schema, line: [u8]) -> Text {
     :show => return @show(live, schema.place_of(from_top))
     :set => editing.set(edit @draft, schema, from_top)
     :delete => editing.delete(edit @draft, schema, live, from_top)
+    :diff => return @diff(live)
     :discard => @draft = Draft()
     :help => return help.list_commands(commands.of_mode(@mode))
     :history => return list_history(operands)
@@ -69,6 +70,11 @@ fn Session.show(self, live: Tree, top: Place) -> Text {
   }
 
   if listing.is_empty() { "Nothing is set.\n" } else { listing }
+}
+
+fn Session.diff(self, live: Tree) -> Text {
+  differences = tree.differences(live, @draft.applied_to(live))
+  if differences.is_empty() { "The draft changes nothing.\n" } else { differences }
 }
 
 fn Session.quit(edit self, live: Tree) -> Text {

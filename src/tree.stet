@@ -25,3 +25,24 @@ pub fn listing(tree: Tree, top: Place) -> Text {
   places = tree.keys().filter(place => place.starts_with(top)).sorted()
   places.map(place => "{tree[place].line(place)}\n").join("")
 }
+
+pub fn changed_places(before: Tree, after: Tree) -> List<Place> {
+  // Every difference is found, and nothing else is.
+  claim every place: Place { result.has(place) == (before.get(place) != after.get(place)) }
+
+  var places = before.keys().filter(place => before.get(place) != after.get(place))
+  places.append(after.keys().filter(place => not before.has(place)))
+  places.sort()
+  places
+}
+
+// Returns a line with `-` for each entry that goes, and one with `+` for each that comes.
+pub fn differences(before: Tree, after: Tree) -> Text {
+  var text = ""
+  for place in changed_places(before, after) {
+    if before.get(place) is some(entry) { text.add("- {entry.line(place)}\n") }
+    if after.get(place) is some(entry) { text.add("+ {entry.line(place)}\n") }
+  }
+
+  text
+}
