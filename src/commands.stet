@@ -20,6 +20,7 @@ pub table Command | word: Str   | operands: Str   | scope: Scope | summary: Str 
   set             | "set"       | "PLACE [VALUE]" | :editing     | "Set a value, or add an item"
   delete          | "delete"    | "PLACE"         | :editing     | "Delete a place and all that's under it"
   diff            | "diff"      | ""              | :editing     | "Compare the whole draft with the live settings"
+  check_draft     | "check"     | ""              | :editing     | "List what stops the draft from going live"
   discard         | "discard"   | ""              | :editing     | "Drop all of the draft's edits"
   descend         | "edit"      | "PLACE"         | :editing     | "Go into a section or an item"
   up              | "up"        | ""              | :nested      | "Go out by one level"

@@ -132,6 +132,20 @@ test "a draft is edited from the current mode, and only its author sees it" {
   })
 }
 
+test "check lists a draft's problems until they're mended" {
+  with_server(() => {
+    _ = sign_in("ann")
+    enter("ann", ["configure", "set route out interface eth0"])
+    expect ask("ann", "check") == """
+      error: the draft can't go live:
+        `route out destination` is required
+        `route out interface` refers to `interface eth0`, which doesn't exist
+      """
+    enter("ann", ["set route out destination 0.0.0.0/0", "set interface eth0"])
+    expect ask("ann", "check") == "The draft has no problems."
+  })
+}
+
 test "anything but the right token closes the connection, and the lines after it aren't run" {
   with_server(() => {
     for (line, error) in [

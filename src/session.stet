@@ -5,6 +5,7 @@ import ./draft { Draft }
 import ./editing
 import ./help
 import ./refusal { refusal, Refusal }
+import ./review
 import ./schema { Schema }
 import ./state { database }
 import ./tree { Place, Tree }
@@ -53,6 +54,10 @@ fn Session.run_line(edit self, schema: Schema, line: [u8]) -> Text {
     :set => editing.set(edit @draft, schema, from_top)
     :delete => editing.delete(edit @draft, schema, live, from_top)
     :diff => return @diff(live)
+    :check_draft => {
+      review.check_fit(schema, @draft.applied_to(live))
+      return "The draft has no problems.\n"
+    }
     :discard => @draft = Draft()
     :help => return help.list_commands(commands.of_mode(@mode))
     :history => return list_history(operands)

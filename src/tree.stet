@@ -11,13 +11,18 @@ pub type Tree = Map<Place, Entry>
 
 pub const max_entries = 10_000  // Each value and each item counts as one.
 
+// Returns the value as an operator gives it. An item has none.
+pub fn Entry.word(self) -> Str? {
+  match self {
+    :item => none
+    :value(text) => text
+    :reference(target) => target[target.size - 1]
+  }
+}
+
 // Returns what an operator would type after `set` to make this entry.
 pub fn Entry.line(self, place: Place) -> Text {
-  match self {
-    :item => place.join(" ")
-    :value(text) => "{place.join(" ")} {shlex.quote(text)}"
-    :reference(target) => "{place.join(" ")} {target[target.size - 1]}"
-  }
+  if @word() is some(word) { "{place.join(" ")} {shlex.quote(word)}" } else { place.join(" ") }
 }
 
 // Returns a line for each entry at `top` or under it.

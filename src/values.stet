@@ -50,6 +50,11 @@ pub fn ValueType.parse(self, word: Str) -> Entry {
   }
 }
 
+// Whether `parse` could have made this entry.
+pub fn ValueType.allows(self, entry: Entry) -> Bool {
+  (@parse(entry.word() else return false) catch _ { return false }) == entry
+}
+
 pub fn ValueType.description(self) -> Text {
   match self {
     :text => "text of up to {max_text_size} bytes"
