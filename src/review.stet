@@ -1,10 +1,12 @@
 // Finds what stops a tree from going live.
 import ./refusal { refusal }
 import ./schema { Node, Schema }
-import ./tree { max_entries, Entry, Place, Tree }
+import ./tree { has_every_target, max_entries, Entry, Place, Tree }
 
 // Refuses a tree that has problems, and lists them all.
 pub fn check_fit(schema: Schema, tree: Tree) {
+  claim if succeeds { has_every_target(tree) }
+
   found = problems(schema, tree)
   if not found.is_empty() {
     fail refusal("the draft can't go live:\n  {found.join("\n  ")}")
@@ -12,6 +14,8 @@ pub fn check_fit(schema: Schema, tree: Tree) {
 }
 
 pub fn problems(schema: Schema, tree: Tree) -> List<Text> {
+  claim if result.is_empty() { has_every_target(tree) }
+
   var found = List<Text>()
   if tree.size > max_entries {
     found.push("there are more than {max_entries} values and items")
@@ -24,12 +28,15 @@ pub fn problems(schema: Schema, tree: Tree) -> List<Text> {
 }
 
 fn add_problems(edit found: List<Text>, schema: Schema, tree: Tree, place: Place, entry: Entry) {
+  claim found.size >= (old found).size
+  claim if entry is :reference(item) and tree.get(item) != :item { not found.is_empty() }
+
   // An entry fitted when it was set, but the server may have restarted with another schema since.
   misfit = "`{place.join(" ")}` doesn't fit the schema, so set it again or delete it"
   target = schema.follow(place) catch _ { return found.push(misfit) }
   is_in_place = target.place == place and target.items.all(item => tree.get(item) == :item)
   match target.found {
-    :item(nodes) if is_in_place => add_missing(edit found, tree, place, nodes)
+    :item(nodes) if is_in_place and entry is :item => add_missing(edit found, tree, place, nodes)
     :setting(setting) if is_in_place and setting.value_type.allows(entry) => {
       if entry is :reference(item) and tree.get(item) != :item {
         found.push("`{place.join(" ")}` refers to `{item.join(" ")}`, which doesn't exist")
@@ -41,6 +48,8 @@ fn add_problems(edit found: List<Text>, schema: Schema, tree: Tree, place: Place
 
 // Looks for required settings in `parent` and in its sections. Each item is looked at separately.
 fn add_missing(edit found: List<Text>, tree: Tree, parent: Place, nodes: [Node]) {
+  claim found.size >= (old found).size
+
   for node in nodes {
     place = copy parent + [node.name]
     match node.shape {

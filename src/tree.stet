@@ -11,6 +11,13 @@ pub type Tree = Map<Place, Entry>
 
 pub const max_entries = 10_000  // Each value and each item counts as one.
 
+// Whether every reference in the tree is to an item that it has.
+pub spec fn has_every_target(tree: Tree) -> Bool {
+  every _, entry in tree {
+    if entry is :reference(target) { tree.get(target) == :item }
+  }
+}
+
 // Returns the value as an operator gives it. An item has none.
 pub fn Entry.word(self) -> Str? {
   match self {

@@ -1,0 +1,119 @@
+// The confirmed settings and the trial, and the only ways in which they change.
+//
+// A trial's tree is kept beside the confirmed one and never replaces it until it's confirmed. So
+// reverting has nothing to work out, and a trial stops being live even if that can't be saved.
+import server/store
+import ./draft { Draft }
+import ./history { Reason }
+import ./refusal { refusal }
+import ./review
+import ./schema { Schema }
+import ./tree { Place, Tree }
+import ./uptime { Now }
+
+// `number` is that of the trial that made the tree, or 0 for the empty one of a new server.
+pub data Version { number: Int, tree: Frozen<Tree> }
+
+pub data Trial { version: Version, owner: Text, run_id: Text, ends: Duration }
+
+// Returns why the trial is over, if it is.
+pub fn Trial.lapse(self, now: Now) -> Reason? {
+  if now.run_id != @run_id { :restarted } else if now.uptime >= @ends { :expired } else { none }
+}
+
+pub type Settings {
+  pub readonly confirmed: Version = Version { number: 0, tree: Frozen.of(Map()) },
+  pub readonly trial: Trial? = none,  // It stays here after it lapses, until that's recorded.
+  trial_count: Int = 0,
+}
+  // **References.** Nothing that is or can be live refers to a missing item.
+  claim tree.has_every_target(@confirmed.tree.value)
+  claim if @trial is some(trial) { tree.has_every_target(trial.version.tree.value) }
+
+  claim every method except [confirm] { identical(@confirmed, old @confirmed) }
+
+pub Settings is store.Row
+
+pub fn Settings.new() -> Settings { Settings {} }
+
+pub fn Settings.running_trial(self, now: Now) -> read Trial? {
+  if @trial is some(trial) and trial.lapse(now) is none { trial } else { none }
+}
+
+pub fn Settings.live(self, now: Now) -> Version {
+  claim tree.has_every_target(result.tree.value)
+  claim if @trial is none { identical(result, @confirmed) }
+
+  if @running_trial(now) is some(trial) { trial.version } else { @confirmed }
+}
+
+// Puts a draft on trial, and returns the trial's number.
+pub fn Settings.start(
+  edit self,
+  schema: Schema,
+  draft: Draft,
+  owner: Str,
+  length: Duration,
+  now: Now,
+) -> Int {
+  claim if fails { identical(self, old self) }
+  claim if succeeds { old @trial is none and @trial?.owner == owner }
+
+  // **Restoring.** The draft is live until its time is up or the server restarts, and from then on
+  // the settings are exactly those that were last confirmed.
+  claim if succeeds {
+    every later: Now {
+      if later.run_id == now.run_id and later.uptime < now.uptime + length {
+        every place: Place {
+          @live(later).tree.get(place) == draft.entry((old @confirmed).tree.value, place)
+        }
+      } else {
+        identical(@live(later), old @confirmed)
+      }
+    }
+  }
+
+  if @trial is some(trial) {
+    fail refusal("trial {trial.version.number} has to be confirmed or reverted first")
+  }
+
+  proposed = draft.applied_to(@confirmed.tree.value)
+  if proposed == @confirmed.tree.value { fail refusal("the draft changes nothing") }
+  review.check_fit(schema, proposed)
+
+  @trial_count += 1
+  version = Version { number: @trial_count, tree: Frozen.of(proposed) }
+  @trial = Trial { version, owner, run_id: now.run_id, ends: now.uptime + length }
+  @trial_count
+}
+
+// Only its owner can confirm a trial, or a `confirm` that came too late for one could keep
+// someone else's. Returns the trial's number.
+pub fn Settings.confirm(edit self, operator: Str, now: Now) -> Int {
+  // **Confirming.** It works exactly for her own trial, in time, and keeps just what was live.
+  claim succeeds
+    == (old @trial is some(trial)
+      and trial.owner == operator
+      and trial.run_id == now.run_id
+      and now.uptime < trial.ends)
+  claim if succeeds {
+    @trial is none and identical(@confirmed, (old self).live(now))
+  }
+
+  claim if fails { identical(self, old self) }
+
+  trial = @running_trial(now) else fail refusal("no trial is running")
+  if trial.owner != operator { fail refusal("only {trial.owner} can confirm this trial") }
+  @confirmed = trial.version
+  @trial = none
+  @confirmed.number
+}
+
+// Ends the trial without keeping it, and returns its number.
+pub fn Settings.revert(edit self) -> Int {
+  claim succeeds == (old @trial is not none)
+  claim every later: Now { identical(@live(later), old @confirmed) }
+
+  trial = @trial.take() else fail refusal("no trial is running")
+  trial.version.number
+}

@@ -1,0 +1,75 @@
+import ./examples { draft_with, example_schema, place_of, tree_with }
+import ./refusal { Refusal }
+
+fn at(uptime: Duration, run_id: Str = "first") -> Now { Now { run_id, uptime } }
+
+const first_lines: [Str] = ["interface eth0", "system ssh interface eth0"]
+
+// Ann's first trial has been confirmed.
+fn confirmed_once() -> Settings {
+  var settings = Settings()
+  expect settings.start(example_schema(), draft_with(first_lines), "ann", 10s, at(0s)) == 1
+  expect settings.confirm("ann", at(1s)) == 1
+  settings
+}
+
+// Her second runs from 100 s to 160 s.
+fn on_trial() -> Settings {
+  var settings = confirmed_once()
+  draft = draft_with(["system ssh port 2222"])
+  expect settings.start(example_schema(), draft, "ann", 1m, at(100s)) == 2
+  settings
+}
+
+test "a trial is live until its deadline, and only in the run that began it" {
+  settings = on_trial()
+  expect settings.live(at(160s - 1us)).tree.size == 3
+  expect settings.live(each(at(160s), at(24h * 9999), at(101s, "second"))).tree.value
+    == tree_with(first_lines)
+}
+
+test "only its owner confirms a trial, and only in time" {
+  var settings = on_trial()
+  expect settings.confirm("bo", at(101s)) fails Refusal {
+    message: "only ann can confirm this trial",
+  }
+
+  expect settings.confirm("ann", at(160s)) fails Refusal { message: "no trial is running" }
+  expect settings.confirm("ann", at(101s, "second")) fails Refusal { .. }
+  expect settings.confirm("ann", at(160s - 1us)) == 2
+  expect settings.live(at(1h, "second")).tree.size == 3
+}
+
+test "there's one trial at a time, and a reverted one's number isn't used again" {
+  var settings = on_trial()
+  draft = draft_with(["system hostname gate"])
+  expect settings.start(example_schema(), draft, "bo", 1m, at(101s)) fails Refusal {
+    message: "trial 2 has to be confirmed or reverted first",
+  }
+
+  expect settings.revert() == 2
+  expect settings.revert() fails Refusal { message: "no trial is running" }
+  expect settings.start(example_schema(), draft, "bo", 1m, at(102s)) == 3
+}
+
+test "a draft can't delete an item that a live setting refers to" {
+  var settings = confirmed_once(), draft = Draft()
+  draft.delete(settings.confirmed.tree.value, place_of("interface eth0"))
+  expect settings.start(example_schema(), draft, "ann", 1m, at(2s)) fails Refusal(refused)
+    and refused.message.ends_with("refers to `interface eth0`, which doesn't exist")
+
+  draft.delete(settings.confirmed.tree.value, place_of("system"))
+  expect settings.start(example_schema(), draft, "ann", 1m, at(2s)) == 2
+  expect settings.live(at(2s)).tree.is_empty()
+}
+
+test "a draft that changes nothing isn't tried" {
+  var settings = confirmed_once()
+  expect settings.start(
+    example_schema(),
+    draft_with(first_lines),
+    "ann",
+    1m,
+    at(2s),
+  ) fails Refusal { message: "the draft changes nothing" }
+}
