@@ -22,6 +22,10 @@ pub table Command | word: Str   | operands: Str   | scope: Scope | summary: Str 
   diff            | "diff"      | ""              | :editing     | "Compare the whole draft with the live settings"
   check_draft     | "check"     | ""              | :editing     | "List what stops the draft from going live"
   discard         | "discard"   | ""              | :editing     | "Drop all of the draft's edits"
+  trial           | "trial"     | "TIME"          | :editing     | "Put the draft live for a time, such as 90s or 5m"
+  confirm         | "confirm"   | ""              | :everywhere  | "Keep the settings of your trial"
+  revert          | "revert"    | ""              | :everywhere  | "End the trial, and restore the confirmed settings"
+  status          | "status"    | ""              | :everywhere  | "Show the trial and its time left"
   descend         | "edit"      | "PLACE"         | :editing     | "Go into a section or an item"
   up              | "up"        | ""              | :nested      | "Go out by one level"
   top             | "top"       | ""              | :nested      | "Go out to the top"

@@ -1,4 +1,5 @@
 // What the history records about each trial, and how it's worded.
+import time
 
 // Why a trial was undone.
 pub type Reason = expired | restarted | requested(by: Text)
@@ -9,7 +10,7 @@ pub data Event { at: Moment, trial: Int, action: Action }
 
 pub fn Event.line(self) -> Text {
   what: Text = match @action {
-    :started(by, length) => "started by {by}, for {length}"
+    :started(by, length) => "started by {by}, for {time.format_duration(length)}"
     :confirmed(by) => "confirmed by {by}"
     :reverted(:expired) => "reverted: it wasn't confirmed in time"
     :reverted(:restarted) => "reverted: the server restarted before it was confirmed"
@@ -20,4 +21,4 @@ pub fn Event.line(self) -> Text {
 }
 
 expect Event { at: Moment.epoch(), trial: 3, action: :started("ann", 5m) }.line()
-  == "1970-01-01T00:00:00.000Z trial 3 started by ann, for 300s"
+  == "1970-01-01T00:00:00.000Z trial 3 started by ann, for 5m0s"

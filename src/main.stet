@@ -15,6 +15,7 @@ import ./schema { Schema }
 import ./schema_file
 import ./state { database }
 import ./talk
+import ./uptime { Run }
 
 data Options is cli.Cli {
   listen: net.Address,  // where operators connect
@@ -44,12 +45,13 @@ fn load_schema(file: Path) -> Schema {
 }
 
 fn serve(address: net.Address, schema: Schema, tokens: config.Tokens) {
+  run = Run.begin()
   has_listened = listener.serve(
     address.host,
     address.port,
     talk.options,
     port => Console.line("listening on {address.line_with_port(port)}"),
-    connection => talk.handle_connection(edit connection, schema, tokens),
+    connection => talk.handle_connection(edit connection, schema, run, tokens),
     talk.send_goodbye,
   )
   if not has_listened { tasks.quit(1) }

@@ -1,5 +1,7 @@
 // These tests run the real main on a simulated network, disk and clock.
-import server/scenarios { checkpoint, close, run_command, send_sigterm, wait, write_bytes }
+import server/scenarios {
+  checkpoint, close, power_loss, run_command, send_sigterm, start, wait, write_bytes,
+}
 import ./examples { schema_text }
 
 with scenarios
@@ -174,6 +176,95 @@ test "a stranger may be idle for a minute, and an operator for an hour" {
     expect send("ann", "") == ""
     wait(7m)
     expect send("ann", "") == idle
+  })
+}
+
+// ## Trials
+
+const confirmed_settings = "interface eth0\ninterface eth0 mtu 1500\nsystem ssh interface eth0"
+const trial_settings = "interface eth1\nsystem hostname gate\nsystem ssh interface eth1"
+
+// Ann confirms `confirmed_settings` as trial 1, and then drafts `trial_settings`.
+fn prepare_draft() {
+  _ = sign_in("ann")
+  enter("ann", ["configure", "set int eth0 mtu 1500", "set sys ssh int eth0"])
+  expect ask("ann", "trial 1m").starts_with("Trial 1 is live.")
+  expect ask("ann", "confirm") == "Trial 1 is confirmed."
+  enter("ann", ["del int eth0", "set int eth1", "set sys ssh int eth1", "set sys host gate"])
+}
+
+fn start_second_trial() {
+  prepare_draft()
+  expect ask("ann", "trial 1m")
+    == "Trial 2 is live. It will be reverted unless you confirm it within 1m0s."
+}
+
+// Bo signs in afresh to ask, so this works after a restart too.
+fn visit(line: Str) -> Text {
+  _ = sign_in("bo")
+  reply = ask("bo", line)
+  close("bo")
+  reply
+}
+
+// Returns the history after trial 1, without its dates.
+fn later_history() -> List<Text> {
+  visit("history").lines()[2..].map(line => Text(line.cut(' ').1 else ""))
+}
+
+test "a trial's owner can confirm it from a new connection, and then it outlasts a power failure" {
+  with_server(() => {
+    start_second_trial()
+    expect visit("show") == trial_settings
+    expect visit("confirm") == "error: only ann can confirm this trial"
+
+    close("ann")
+    _ = sign_in("ann")
+    expect ask("ann", "conf") == "error: `conf` is ambiguous: configure, confirm"
+    expect ask("ann", "confir") == "Trial 2 is confirmed."
+    power_loss()
+    start([])
+    wait(2m)
+    expect visit("show") == trial_settings
+    expect later_history() == ["trial 2 started by ann, for 1m0s", "trial 2 confirmed by ann"]
+  })
+}
+
+test "anyone can see what a trial changes, and revert it" {
+  with_server(() => {
+    start_second_trial()
+    wait(20s)
+    expect visit("status") == """
+      Trial 2 is live, and ann has 40s left to confirm it:
+      - interface eth0
+      - interface eth0 mtu 1500
+      + interface eth1
+      + system hostname gate
+      - system ssh interface eth0
+      + system ssh interface eth1
+      """
+    expect visit("revert") == "Trial 2 is reverted."
+    expect visit("show") == confirmed_settings
+    expect visit("status").ends_with("trial 2 reverted: bo asked for that")
+    expect visit("revert") == "error: no trial is running"
+  })
+}
+
+test "a refused trial changes nothing, and keeps the draft" {
+  with_server(() => {
+    prepare_draft()
+    for length in ["5", "0s", "-1m", "soon"] {
+      expect ask("ann", "trial {length}")
+        == "error: a trial needs a length of time, such as 90s, 5m or 1h30m"
+    }
+
+    enter("ann", ["delete interface eth1"])
+    expect ask("ann", "trial 1m").ends_with("refers to `interface eth1`, which doesn't exist")
+    expect visit("show") == confirmed_settings and later_history().is_empty()
+
+    enter("ann", ["set interface eth1"])
+    expect ask("ann", "trial 1m").starts_with("Trial 2 is live.")
+    expect visit("show") == trial_settings
   })
 }
 

@@ -9,6 +9,8 @@ import ./review
 import ./schema { Schema }
 import ./state { database }
 import ./tree { Place, Tree }
+import ./trial_commands
+import ./uptime { Run }
 
 const default_history_size = 20
 
@@ -31,11 +33,11 @@ pub fn Session.prompt(self) -> Text {
   }
 }
 
-pub fn Session.respond(edit self, schema: Schema, line: [u8]) -> Text {
-  @run_line(schema, line) catch Refusal(refused) { "error: {refused.message}\n" }
+pub fn Session.respond(edit self, schema: Schema, run: Run, line: [u8]) -> Text {
+  @run_line(schema, run, line) catch Refusal(refused) { "error: {refused.message}\n" }
 }
 
-fn Session.run_line(edit self, schema: Schema, line: [u8]) -> Text {
+fn Session.run_line(edit self, schema: Schema, run: Run, line: [u8]) -> Text {
   words = commands.split(line)
   command = commands.find(words.first() else return "", @mode)
   operands = words[1..]
@@ -43,8 +45,9 @@ fn Session.run_line(edit self, schema: Schema, line: [u8]) -> Text {
 
   // Where a command takes a place, these are the words that lead to it from the top.
   from_top = @mode.place() + operands
-  state = database.state()
-  live = state.live
+  (state, now) = (database.state(), run.now())
+  version = state.settings.live(now)
+  live = version.tree.value
   match command {
     :configure | :top => @mode = :editing([])
     :descend => @mode = :editing(schema.section_or_item(from_top))
@@ -59,6 +62,10 @@ fn Session.run_line(edit self, schema: Schema, line: [u8]) -> Text {
       return "The draft has no problems.\n"
     }
     :discard => @draft = Draft()
+    :trial => return @start_trial(schema, run, operands)
+    :confirm => return trial_commands.confirm(run, @operator)
+    :revert => return trial_commands.revert(run, @operator)
+    :status => return trial_commands.status(state.value, now)
     :help => return help.list_commands(commands.of_mode(@mode))
     :history => return list_history(operands)
     :quit => return @quit(live)
@@ -80,6 +87,13 @@ fn Session.show(self, live: Tree, top: Place) -> Text {
 fn Session.diff(self, live: Tree) -> Text {
   differences = tree.differences(live, @draft.applied_to(live))
   if differences.is_empty() { "The draft changes nothing.\n" } else { differences }
+}
+
+fn Session.start_trial(edit self, schema: Schema, run: Run, operands: [Text]) -> Text {
+  [length] = operands else fail wrong_usage(:trial)
+  reply = trial_commands.start(schema, run, @operator, @draft, length)
+  @draft = Draft()
+  reply
 }
 
 fn Session.quit(edit self, live: Tree) -> Text {

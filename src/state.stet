@@ -1,13 +1,16 @@
 // The saved data, and the rules that every change to it has to follow.
 import server/saved_state
 import server/store
+import ./draft { Draft }
 import ./history { Event }
-import ./tree { Tree }
+import ./schema { Schema }
+import ./trials { Settings }
+import ./uptime { Now }
 
 const max_events = 100_000  // Older ones are dropped.
 
 pub type State {
-  pub readonly live: Tree = Map(),
+  pub readonly settings: Settings = Settings(),
   events: store.Table<Int, Event> = store.Table(),  // They're numbered from 1.
   pub readonly event_count: Int = 0,                // It includes those that were dropped.
 }
@@ -19,6 +22,45 @@ pub const database = saved_state.Database<State>.new()
 pub State is saved_state.Stored {
   fn rules(_before: State, _after: State, edit _tx: saved_state.Tx) {}
 }
+
+// ## Trials
+// `now` is what a trial is measured by, and `at` is the date for the history.
+
+pub fn State.start_trial(
+  edit self,
+  schema: Schema,
+  draft: Draft,
+  operator: Str,
+  length: Duration,
+  now: Now,
+  at: Moment,
+) -> Int {
+  @revert_if_lapsed(now, at)
+  trial = @settings.start(schema, draft, operator, length, now)
+  @record(Event { at, trial, action: :started(operator, length) })
+  trial
+}
+
+pub fn State.confirm_trial(edit self, operator: Str, now: Now, at: Moment) -> Int {
+  trial = @settings.confirm(operator, now)
+  @record(Event { at, trial, action: :confirmed(operator) })
+  trial
+}
+
+pub fn State.revert_trial(edit self, operator: Str, now: Now, at: Moment) -> Int {
+  @revert_if_lapsed(now, at)
+  trial = @settings.revert()
+  @record(Event { at, trial, action: :reverted(:requested(operator)) })
+  trial
+}
+
+pub fn State.revert_if_lapsed(edit self, now: Now, at: Moment) {
+  reason = @settings.trial?.lapse(now) else return
+  trial = @settings.revert()
+  @record(Event { at, trial, action: :reverted(reason) })
+}
+
+// ## History
 
 fn State.record(edit self, take event: Event) {
   @event_count += 1

@@ -5,6 +5,7 @@ import server/config
 import server/listener
 import ./schema { Schema }
 import ./session { Session }
+import ./uptime { Run }
 
 const max_line_size = 4_096
 const operator_idle_timeout = 1h  // Until she has signed in, the listener's minute applies.
@@ -17,11 +18,12 @@ pub const options: listener.Options = listener.Options {
 pub fn handle_connection(
   edit connection: listener.Connection,
   schema: Schema,
+  run: Run,
   tokens: config.Tokens,
 ) {
   operator = sign_in(edit connection, tokens) else return
   connection.idle_timeout = operator_idle_timeout
-  serve_operator(edit connection, schema, operator)
+  serve_operator(edit connection, schema, run, operator)
 }
 
 // Returns the operator's name. There's one try, since a client that sends anything else may be
@@ -44,14 +46,14 @@ fn sign_in(edit connection: listener.Connection, tokens: config.Tokens) -> Text?
   none
 }
 
-fn serve_operator(edit connection: listener.Connection, schema: Schema, operator: Str) {
+fn serve_operator(edit connection: listener.Connection, schema: Schema, run: Run, operator: Str) {
   var session = Session(operator)
   connection.send(session.welcome())
   while not session.has_quit {
     connection.send(session.prompt())
     connection.mark_idle()  // A shutdown doesn't wait for a connection that is between requests.
     line = connection.read_line(max_line_size)
-    connection.send(session.respond(schema, line))
+    connection.send(session.respond(schema, run, line))
   }
 }
 

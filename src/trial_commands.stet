@@ -1,0 +1,60 @@
+// The commands about trials. One that changes anything is answered only once that's on disk.
+import error
+import time
+import server/rules
+import server/saved_state { Tx }
+import ./draft { Draft }
+import ./refusal { refusal, Refusal }
+import ./schema { Schema }
+import ./state { database, State }
+import ./tree
+import ./uptime { Now, Run }
+
+pub fn start(schema: Schema, run: Run, operator: Str, draft: Draft, length_word: Str) -> Text {
+  length = time.parse_duration(length_word) else fail bad_length()
+  if length <= 0s { fail bad_length() }
+  number =
+    save((state, tx) => state.start_trial(schema, draft, operator, length, run.now(), tx.now))
+  "Trial {number} is live. It will be reverted unless you confirm it within {time.format_duration(length)}.\n"
+}
+
+fn bad_length() -> Refusal {
+  refusal("a trial needs a length of time, such as 90s, 5m or 1h30m")
+}
+
+pub fn confirm(run: Run, operator: Str) -> Text {
+  number = save((state, tx) => state.confirm_trial(operator, run.now(), tx.now))
+  "Trial {number} is confirmed.\n"
+}
+
+pub fn revert(run: Run, operator: Str) -> Text {
+  number = save((state, tx) => {
+    tx.allow_when_full()
+    state.revert_trial(operator, run.now(), tx.now)
+  })
+
+  "Trial {number} is reverted.\n"
+}
+
+// The time is read inside the change, so that waiting for a turn can't make a late one count.
+fn save(change: saved_state.Edit<State, Int, Refusal>) -> Int {
+  database.change(rules.no_caller(), change) catch error.Error(failure) {
+    Log.line("can't save a change: {failure}")
+    if failure.had_no_effect() {
+      fail refusal("that couldn't be saved, so nothing has changed")
+    }
+
+    fail refusal("that may not have been saved, so check `status`")
+  }
+}
+
+pub fn status(state: State, now: Now) -> Text {
+  trial = state.settings.running_trial(now) else {
+    latest = state.latest_events(1).map(event => "Latest: {event.line()}\n").join("")
+    return "No trial is running.\n{latest}"
+  }
+
+  left = time.format_duration((trial.ends - now.uptime).round_up(1s))
+  "Trial {trial.version.number} is live, and {trial.owner} has {left} left to confirm it:\n"
+    + tree.differences(state.settings.confirmed.tree.value, trial.version.tree.value)
+}
