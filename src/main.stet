@@ -16,6 +16,7 @@ import ./schema_file
 import ./state { database }
 import ./talk
 import ./uptime { Run }
+import ./watchdog
 
 data Options is cli.Cli {
   listen: net.Address,  // where operators connect
@@ -53,6 +54,7 @@ fn serve(address: net.Address, schema: Schema, tokens: config.Tokens) {
     port => Console.line("listening on {address.line_with_port(port)}"),
     connection => talk.handle_connection(edit connection, schema, run, tokens),
     talk.send_goodbye,
+    background: () => watchdog.record_lapsed_trials(run),
   )
   if not has_listened { tasks.quit(1) }
 }

@@ -1,6 +1,8 @@
 // These tests run the real main on a simulated network, disk and clock.
+import tasks
 import server/scenarios {
-  checkpoint, close, power_loss, run_command, send_sigterm, start, wait, write_bytes,
+  checkpoint, close, kill, move_clock, power_loss, run_command, send_sigterm, set_disk_fault, start,
+  wait, write_bytes,
 }
 import ./examples { schema_text }
 
@@ -265,6 +267,134 @@ test "a refused trial changes nothing, and keeps the draft" {
     enter("ann", ["set interface eth1"])
     expect ask("ann", "trial 1m").starts_with("Trial 2 is live.")
     expect visit("show") == trial_settings
+  })
+}
+
+const started = "trial 2 started by ann, for 1m0s"
+const expired = "trial 2 reverted: it wasn't confirmed in time"
+const restarted = "trial 2 reverted: the server restarted before it was confirmed"
+
+test "an operator who is cut off gets the confirmed settings back on time, whatever the date does" {
+  with_server(() => {
+    start_second_trial()
+    close("ann")
+    move_clock(each(0s, -24h, 24h))
+    wait(59s)
+    expect visit("show") == trial_settings
+    wait(1s)
+    expect visit("show") == confirmed_settings
+    expect later_history() == [started, expired]
+
+    _ = sign_in("ann")
+    expect ask("ann", "confirm") == "error: no trial is running"
+  })
+}
+
+type Stop = shutdown | crash | power_failure
+
+test "a restart restores the confirmed settings, and records why once" {
+  with_server(() => {
+    start_second_trial()
+    stop = each(Stop.all)
+    for _ in 0..2 {
+      match stop {
+        :shutdown => send_sigterm()
+        :crash => kill()
+        :power_failure => power_loss()
+      }
+
+      start([])
+      expect visit("show") == confirmed_settings
+      expect later_history() == [started, restarted]
+    }
+  })
+}
+
+test "a trial ends on time though the disk is full, and that's recorded once there's room" {
+  with_server(() => {
+    start_second_trial()
+    set_disk_fault(:full)
+    expect ask("ann", "confirm") == "error: that couldn't be saved, so nothing has changed"
+    wait(1m)
+    expect visit("show") == confirmed_settings
+
+    set_disk_fault(:ok)
+    wait(10s)
+    expect later_history() == [started, expired]
+  })
+}
+
+// ## Races and faults
+// `simulate` runs each of these many times. With `only: []`, just the order of tasks changes.
+// Otherwise there's a crash, a power loss, a full disk or a failed sync at each write in turn.
+
+test "of two trials that are asked for at once, only one goes live" {
+  with_server(() => {
+    operators = ["ann", "bo"]
+    for operator in operators {
+      _ = sign_in(operator)
+      enter(operator, ["configure", "set interface {operator}"])
+    }
+
+    replies = simulate(only: [], () => tasks.map(operators, operator => ask(operator, "trial 1m")))
+    winner =
+      replies.find_where(reply => reply.starts_with("Trial 1 is live.")) else panic("no winner")
+    expect replies[1 - winner].contains("error: trial 1 has to be confirmed or reverted first")
+    close("bo")
+    expect visit("show") == "interface {operators[winner]}"
+  })
+}
+
+test "when a confirm meets a revert or the deadline, the settings agree with what she was told" {
+  with_server(() => {
+    _ = sign_in("bo")
+    start_second_trial()
+    wait(each(0s, 59_899ms, 59_900ms))  // Reading her reply took 100 ms of the trial.
+    (confirm, revert) = simulate(only: [], () => {
+      tasks.all(() => ask("ann", "confirm"), () => ask("bo", "revert"))
+    })
+
+    close("bo")
+    is_kept = confirm.contains("Trial 2 is confirmed.")
+    expect not (is_kept and revert.contains("Trial 2 is reverted."))
+    expect visit("show") == if is_kept { trial_settings } else { confirmed_settings }
+    expect later_history().size == 2
+  })
+}
+
+test "whatever fails, an unconfirmed trial leaves the confirmed settings and a reason" {
+  with_server(() => {
+    prepare_draft()
+    reply = simulate(() => {
+      answer = ask("ann", "trial 2s")
+      wait(3s)
+      answer
+    })
+
+    wait(10s)
+    expect visit("show") == confirmed_settings
+    match later_history()[..] {
+      [] => expect not reply.contains("Trial 2 is live.")
+      [_, ending] => expect ending == expired or ending == restarted
+      else => panic("the trial didn't end exactly once")
+    }
+  })
+}
+
+test "whatever fails, a confirm keeps the whole trial or none of it, and holds once it's answered" {
+  with_server(() => {
+    start_second_trial()
+    reply = simulate(() => ask("ann", "confirm"))
+
+    wait(2m)
+    [_, ending] = later_history()[..] else panic("the trial didn't end exactly once")
+    is_kept = ending == "trial 2 confirmed by ann"
+    if reply.contains("Trial 2 is confirmed.") { expect is_kept }
+    if reply.contains("nothing has changed") { expect not is_kept }
+
+    power_loss()
+    start([])
+    expect visit("show") == if is_kept { trial_settings } else { confirmed_settings }
   })
 }
 
