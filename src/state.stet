@@ -20,7 +20,26 @@ pub State is store.Tables
 pub const database = saved_state.Database<State>.new()
 
 pub State is saved_state.Stored {
-  fn rules(_before: State, _after: State, edit _tx: saved_state.Tx) {}
+  // This runs after every change, and nothing is saved if a rule is broken.
+  fn rules(before: State, after: State, edit tx: saved_state.Tx) {
+    first_event = after.events.get(before.event_count + 1)
+    trial = before.settings.trial
+
+    is_confirmed = trial is some(kept) and first_event?.action == :confirmed(kept.owner)
+    expected = if is_confirmed { trial?.version } else { before.settings.confirmed }
+    tx.guard_rule(
+      "the confirmed settings change just when a trial's owner confirms it",
+      expected == after.settings.confirmed,
+    )
+
+    is_explained = first_event is some(event)
+      and event.trial == trial?.version.number
+      and event.action is :confirmed(_) | :reverted(_)
+    tx.guard_rule(
+      "a trial can't end without a record of why",
+      trial is none or trial == after.settings.trial or is_explained,
+    )
+  }
 }
 
 // ## Trials

@@ -1,7 +1,56 @@
+import ./examples { draft_with, example_schema }
+import ./refusal { Refusal }
+
+const epoch = Moment.epoch()
+
+fn at(uptime: Duration) -> Now { Now { run_id: "first", uptime } }
+
+fn start_at(edit state: State, uptime: Duration) -> Int {
+  state.start_trial(example_schema(), draft_with(["interface eth0"]), "ann", 1m, at(uptime), epoch)
+}
+
+// Returns whether the rules allow this edit while Ann's trial is running.
+fn is_allowed(make_edit: fn(edit State) -> Int fails Refusal) -> Bool {
+  var before = State {}
+  expect start_at(edit before, 0s) == 1
+
+  var after = copy before, tx = saved_state.fake_tx("", epoch)
+  _ = make_edit(edit after)
+  saved_state.run_rules(before, after, edit tx)
+  tx.broken_rule is none
+}
+
+test "the rules allow each way in which a trial ends" {
+  expect is_allowed(state => state.confirm_trial("ann", at(1s), epoch))
+  expect is_allowed(state => state.revert_trial("bo", at(1s), epoch))
+  expect is_allowed(state => start_at(edit state, 1m))
+}
+
+test "the rules refuse an ending that's unrecorded, or recorded wrongly" {
+  expect not is_allowed(state => state.settings.revert())
+  expect not is_allowed(state => state.settings.confirm("ann", at(1s)))
+  expect not is_allowed(state => {
+    state.record(Event { at: epoch, trial: 1, action: :reverted(:expired) })
+    state.settings.confirm("ann", at(1s))
+  })
+
+  expect not is_allowed(state => {
+    state.record(Event { at: epoch, trial: 1, action: :confirmed("ann") })
+    state.settings.revert()
+  })
+}
+
+test "a new trial first records the one that has lapsed" {
+  var state = State {}
+  expect start_at(edit state, 0s) == 1 and start_at(edit state, 1m) == 2
+  expect state.latest_events(2).map(event => event.action)
+    == [:reverted(:expired), :started("ann", 1m)]
+}
+
 fn with_events(count: Int) -> State {
   var state = State {}
   for trial in 1..=count {
-    state.record(Event { at: Moment.epoch(), trial, action: :reverted(:expired) })
+    state.record(Event { at: epoch, trial, action: :reverted(:expired) })
   }
 
   state
