@@ -8,6 +8,14 @@ pub type Action = started(by: Text, length: Duration) | confirmed(by: Text) | re
 
 pub data Event { at: Moment, trial: Int, action: Action }
 
+// Returns the operator who caused the event, if one did.
+pub fn Event.operator(self) -> Str? {
+  match @action {
+    :started(by, _) | :confirmed(by) | :reverted(:requested(by)) => by
+    :reverted(:expired | :restarted) => none
+  }
+}
+
 pub fn Event.line(self) -> Text {
   what: Text = match @action {
     :started(by, length) => "started by {by}, for {time.format_duration(length)}"

@@ -290,6 +290,25 @@ test "an operator who is cut off gets the confirmed settings back on time, whate
   })
 }
 
+test "operators are told what happens to a trial, at once or when they come back" {
+  with_server(() => {
+    start_second_trial()
+    expect sign_in("bo").contains("\nTrial 2 is live, and ann has 1m0s left to confirm it:\n")
+    expect send("bo", "hist") == ""  // He has typed half of a line.
+
+    wait(1m)
+    for (operator, prompt) in [("ann", "[edit] "), ("bo", "[view] ")] {
+      notice = send(operator, "")
+      expect notice.starts_with("\n* 2027-") and notice.ends_with("Z {expired}\n{prompt}")
+      expect notice.lines().size == 3
+    }
+
+    expect ask("bo", "ory 1").ends_with(expired)
+    close("ann")
+    expect sign_in("ann").ends_with(expired)
+  })
+}
+
 type Stop = shutdown | crash | power_failure
 
 test "a restart restores the confirmed settings, and records why once" {

@@ -16,14 +16,30 @@ const default_history_size = 20
 
 pub type Session {
   operator: Text,
+  pub readonly events_seen: Int,
   mode: Mode = :viewing,
   draft: Draft = Draft(),
   pub readonly has_quit: Bool = false,
 }
 
-pub fn Session.new(operator: Str) -> Session { Session { operator } }
+// Returns the session and its first words. They say what became of the latest trial, since she may
+// be coming back after it cut her off.
+pub fn begin(operator: Str, run: Run) -> (Session, Text) {
+  state = database.state()
+  welcome = "Signed in as {operator}. Type `help` for the commands.\n"
+  (
+    Session { operator, events_seen: state.event_count },
+    welcome + trial_commands.status(state.value, run.now()),
+  )
+}
 
-pub fn Session.welcome(self) -> Text { "Signed in as {@operator}. Type `help` for the commands.\n" }
+// Returns a line for each event since the last call, apart from what she did herself.
+pub fn Session.take_notices(edit self) -> Text {
+  state = database.state()
+  events = state.events_after(@events_seen).filter(event => event.operator() != @operator)
+  @events_seen = state.event_count
+  events.map(event => "* {event.line()}\n").join("")
+}
 
 pub fn Session.prompt(self) -> Text {
   match @mode {

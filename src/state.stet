@@ -87,7 +87,8 @@ fn State.record(edit self, take event: Event) {
   @events.remove(@event_count - max_events)
 }
 
+// Returns the events after the first `count`, oldest first.
+pub fn State.events_after(self, count: Int) -> List<Event> { @events.all().after(count).values() }
+
 // Returns the latest `count` events, or as many as there are, oldest first.
-pub fn State.latest_events(self, count: Size) -> List<Event> {
-  @events.all().after(@event_count - count).values()
-}
+pub fn State.latest_events(self, count: Size) -> List<Event> { @events_after(@event_count - count) }

@@ -4,7 +4,8 @@ import server/auth_throttle
 import server/config
 import server/listener
 import ./schema { Schema }
-import ./session { Session }
+import ./session as sessions { Session }
+import ./state { database }
 import ./uptime { Run }
 
 const max_line_size = 4_096
@@ -47,13 +48,30 @@ fn sign_in(edit connection: listener.Connection, tokens: config.Tokens) -> Text?
 }
 
 fn serve_operator(edit connection: listener.Connection, schema: Schema, run: Run, operator: Str) {
-  var session = Session(operator)
-  connection.send(session.welcome())
+  var (session, welcome) = sessions.begin(operator, run)
+  connection.send(welcome)
   while not session.has_quit {
-    connection.send(session.prompt())
-    connection.mark_idle()  // A shutdown doesn't wait for a connection that is between requests.
-    line = connection.read_line(max_line_size)
+    connection.send(session.take_notices() + session.prompt())
+    line = wait_for_line(edit connection, edit session)
     connection.send(session.respond(schema, run, line))
+  }
+}
+
+// Sends notices as they come, until the operator sends a line.
+fn wait_for_line(edit connection: listener.Connection, edit session: Session) -> List<u8> {
+  loop {
+    events_seen = session.events_seen
+    news = database.watch(state => state.event_count != events_seen) catch _ {
+      fail listener.EndReason.aborted
+    }
+
+    connection.mark_idle()  // A shutdown doesn't wait for a connection that is between requests.
+    if connection.read_line_or(max_line_size, news.key, () => news.is_due()) is some(line) {
+      return line
+    }
+
+    notices = session.take_notices()
+    if not notices.is_empty() { connection.send("\n{notices}{session.prompt()}") }
   }
 }
 
