@@ -25,6 +25,7 @@ pub table Command | word: Str   | operands: Str   | scope: Scope | summary: Str 
   trial           | "trial"     | "TIME"          | :editing     | "Put the draft live for a time, such as 90s or 5m"
   confirm         | "confirm"   | ""              | :everywhere  | "Keep the settings of your trial"
   revert          | "revert"    | ""              | :everywhere  | "End the trial, and restore the confirmed settings"
+  recall          | "recall"    | ""              | :editing     | "Take the reverted trial's edits as your draft"
   status          | "status"    | ""              | :everywhere  | "Show the trial and its time left"
   descend         | "edit"      | "PLACE"         | :editing     | "Go into a section or an item"
   up              | "up"        | ""              | :nested      | "Go out by one level"

@@ -1,5 +1,6 @@
 // A draft is an operator's edits, and not a copy of the tree. It's applied to whatever is live, so
 // it never undoes someone else's change to a place that she didn't edit.
+import server/store
 import ./refusal { refusal }
 import ./tree { max_entries, Entry, Place, Tree }
 
@@ -7,6 +8,8 @@ pub type Draft {
   deleted: Set<Place> = Set(),  // Each takes everything under it too.
   written: Tree = Map(),        // These apply after the deletions.
 }
+
+pub Draft is store.Row
 
 pub fn Draft.new() -> Draft { Draft {} }
 
@@ -27,6 +30,8 @@ pub fn Draft.applied_to(self, live: Tree) -> Tree {
   for place, entry in @written { tree[place] = entry }
   tree
 }
+
+pub fn Draft.changes(self, live: Tree) -> Bool { @applied_to(live) != live }
 
 fn Draft.deletes(self, place: Place) -> Bool {
   any size in 0..=place.size { @deleted.has(place[..size]) }

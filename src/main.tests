@@ -329,6 +329,30 @@ test "a restart restores the confirmed settings, and records why once" {
   })
 }
 
+test "a reverted trial's edits can be recalled after a restart, mended and tried again" {
+  with_server(() => {
+    nothing = "error: the latest trial wasn't reverted, so there's nothing to recall"
+    start_second_trial()
+    expect ask("ann", "recall") == nothing
+    power_loss()
+    start([])
+
+    close("ann")
+    _ = sign_in("ann")
+    enter("ann", ["configure", "set interface other"])
+    expect ask("ann", "recall") == "error: your draft would be lost, so `discard` it first"
+    enter("ann", ["discard"])
+    expect ask("ann", "recall").starts_with("- interface eth0\n")
+    expect ask("ann", "show") == trial_settings
+
+    enter("ann", ["delete system"])
+    expect ask("ann", "trial 1m").starts_with("Trial 3 is live.")
+    expect ask("ann", "confirm") == "Trial 3 is confirmed."
+    expect visit("show") == "interface eth1"
+    expect ask("ann", "recall") == nothing
+  })
+}
+
 test "a trial ends on time though the disk is full, and that's recorded once there's room" {
   with_server(() => {
     start_second_trial()

@@ -81,6 +81,7 @@ fn Session.run_line(edit self, schema: Schema, run: Run, line: [u8]) -> Text {
     :trial => return @start_trial(schema, run, operands)
     :confirm => return trial_commands.confirm(run, @operator)
     :revert => return trial_commands.revert(run, @operator)
+    :recall => return @recall(live, state.settings.reverted_draft(now))
     :status => return trial_commands.status(state.value, now)
     :help => return help.list_commands(commands.of_mode(@mode))
     :history => return list_history(operands)
@@ -112,11 +113,22 @@ fn Session.start_trial(edit self, schema: Schema, run: Run, operands: [Text]) ->
   reply
 }
 
-fn Session.quit(edit self, live: Tree) -> Text {
-  if @draft.applied_to(live) != live {
+fn Session.recall(edit self, live: Tree, take reverted: Draft?) -> Text {
+  draft =
+    reverted else fail refusal("the latest trial wasn't reverted, so there's nothing to recall")
+  @check_nothing_to_lose(live)
+  @draft = draft
+  @diff(live)
+}
+
+fn Session.check_nothing_to_lose(self, live: Tree) {
+  if @draft.changes(live) {
     fail refusal("your draft would be lost, so `discard` it first")
   }
+}
 
+fn Session.quit(edit self, live: Tree) -> Text {
+  @check_nothing_to_lose(live)
   @has_quit = true
   "Goodbye.\n"
 }
