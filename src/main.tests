@@ -270,6 +270,39 @@ test "a refused trial changes nothing, and keeps the draft" {
   })
 }
 
+const review_first = "error: the live settings changed under your draft, so review `diff` first"
+
+test "a draft builds on what someone else confirmed meanwhile, once it's been reviewed again" {
+  with_server(() => {
+    prepare_draft()
+    _ = sign_in("bo")
+    enter("bo", ["configure", "set system hostname bos", "set system ssh port 2222"])
+    expect ask("ann", "trial 1m").starts_with("Trial 2 is live.")
+    expect ask("ann", "confirm") == "Trial 2 is confirmed."
+
+    _ = send("bo", "")
+    expect ask("bo", "trial 1m") == review_first
+    expect ask("bo", "diff")
+      == "- system hostname gate\n+ system hostname bos\n+ system ssh port 2222"
+    expect ask("bo", "trial 1m").starts_with("Trial 3 is live.")
+    expect ask("bo", "show")
+      == "interface eth1\nsystem hostname bos\nsystem ssh interface eth1\nsystem ssh port 2222"
+  })
+}
+
+test "a draft that was written on top of a trial can't refer to an item that was reverted" {
+  with_server(() => {
+    start_second_trial()
+    enter("ann", ["set route out destination 0.0.0.0/0", "set route out interface eth1"])
+    expect ask("ann", "check") == "The draft has no problems."
+    expect ask("ann", "revert") == "Trial 2 is reverted."
+
+    expect ask("ann", "trial 1m") == review_first
+    _ = ask("ann", "diff")
+    expect ask("ann", "trial 1m").ends_with("refers to `interface eth1`, which doesn't exist")
+  })
+}
+
 const started = "trial 2 started by ann, for 1m0s"
 const expired = "trial 2 reverted: it wasn't confirmed in time"
 const restarted = "trial 2 reverted: the server restarted before it was confirmed"

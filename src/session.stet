@@ -10,6 +10,7 @@ import ./schema { Schema }
 import ./state { database }
 import ./tree { Place, Tree }
 import ./trial_commands
+import ./trials { Version }
 import ./uptime { Run }
 
 const default_history_size = 20
@@ -19,6 +20,8 @@ pub type Session {
   pub readonly events_seen: Int,
   mode: Mode = :viewing,
   draft: Draft = Draft(),
+  // What was live when she began the draft, or last saw its differences.
+  reviewed_version: Int = 0,
   pub readonly has_quit: Bool = false,
 }
 
@@ -64,6 +67,8 @@ fn Session.run_line(edit self, schema: Schema, run: Run, line: [u8]) -> Text {
   (state, now) = (database.state(), run.now())
   version = state.settings.live(now)
   live = version.tree.value
+  if @draft.is_empty() { @reviewed_version = version.number }
+
   match command {
     :configure | :top => @mode = :editing([])
     :descend => @mode = :editing(schema.section_or_item(from_top))
@@ -72,7 +77,7 @@ fn Session.run_line(edit self, schema: Schema, run: Run, line: [u8]) -> Text {
     :show => return @show(live, schema.place_of(from_top))
     :set => editing.set(edit @draft, schema, from_top)
     :delete => editing.delete(edit @draft, schema, live, from_top)
-    :diff => return @diff(live)
+    :diff => return @diff(version)
     :check_draft => {
       review.check_fit(schema, @draft.applied_to(live))
       return "The draft has no problems.\n"
@@ -81,7 +86,7 @@ fn Session.run_line(edit self, schema: Schema, run: Run, line: [u8]) -> Text {
     :trial => return @start_trial(schema, run, operands)
     :confirm => return trial_commands.confirm(run, @operator)
     :revert => return trial_commands.revert(run, @operator)
-    :recall => return @recall(live, state.settings.reverted_draft(now))
+    :recall => return @recall(version, state.settings.reverted_draft(now))
     :status => return trial_commands.status(state.value, now)
     :help => return help.list_commands(commands.of_mode(@mode))
     :history => return list_history(operands)
@@ -101,22 +106,23 @@ fn Session.show(self, live: Tree, top: Place) -> Text {
   if listing.is_empty() { "Nothing is set.\n" } else { listing }
 }
 
-fn Session.diff(self, live: Tree) -> Text {
-  differences = tree.differences(live, @draft.applied_to(live))
+fn Session.diff(edit self, live: Version) -> Text {
+  @reviewed_version = live.number
+  differences = tree.differences(live.tree.value, @draft.applied_to(live.tree.value))
   if differences.is_empty() { "The draft changes nothing.\n" } else { differences }
 }
 
 fn Session.start_trial(edit self, schema: Schema, run: Run, operands: [Text]) -> Text {
   [length] = operands else fail wrong_usage(:trial)
-  reply = trial_commands.start(schema, run, @operator, @draft, length)
+  reply = trial_commands.start(schema, run, @operator, @draft, @reviewed_version, length)
   @draft = Draft()
   reply
 }
 
-fn Session.recall(edit self, live: Tree, take reverted: Draft?) -> Text {
+fn Session.recall(edit self, live: Version, take reverted: Draft?) -> Text {
   draft =
     reverted else fail refusal("the latest trial wasn't reverted, so there's nothing to recall")
-  @check_nothing_to_lose(live)
+  @check_nothing_to_lose(live.tree.value)
   @draft = draft
   @diff(live)
 }

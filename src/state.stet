@@ -3,6 +3,7 @@ import server/saved_state
 import server/store
 import ./draft { Draft }
 import ./history { Event }
+import ./refusal { refusal }
 import ./schema { Schema }
 import ./trials { Settings }
 import ./uptime { Now }
@@ -49,12 +50,17 @@ pub fn State.start_trial(
   edit self,
   schema: Schema,
   draft: Draft,
+  reviewed_version: Int,
   operator: Str,
   length: Duration,
   now: Now,
   at: Moment,
 ) -> Int {
   @revert_if_lapsed(now, at)
+  if @settings.trial is none and reviewed_version != @settings.confirmed.number {
+    fail refusal("the live settings changed under your draft, so review `diff` first")
+  }
+
   trial = @settings.start(schema, draft, operator, length, now)
   @record(Event { at, trial, action: :started(operator, length) })
   trial

@@ -6,7 +6,15 @@ const epoch = Moment.epoch()
 fn at(uptime: Duration) -> Now { Now { run_id: "first", uptime } }
 
 fn start_at(edit state: State, uptime: Duration) -> Int {
-  state.start_trial(example_schema(), draft_with(["interface eth0"]), "ann", 1m, at(uptime), epoch)
+  state.start_trial(
+    example_schema(),
+    draft_with(["interface eth0"]),
+    0,
+    "ann",
+    1m,
+    at(uptime),
+    epoch,
+  )
 }
 
 // Returns whether the rules allow this edit while Ann's trial is running.

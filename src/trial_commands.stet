@@ -10,11 +10,27 @@ import ./state { database, State }
 import ./tree
 import ./uptime { Now, Run }
 
-pub fn start(schema: Schema, run: Run, operator: Str, draft: Draft, length_word: Str) -> Text {
+pub fn start(
+  schema: Schema,
+  run: Run,
+  operator: Str,
+  draft: Draft,
+  reviewed_version: Int,
+  length_word: Str,
+) -> Text {
   length = time.parse_duration(length_word) else fail bad_length()
   if length <= 0s { fail bad_length() }
-  number =
-    save((state, tx) => state.start_trial(schema, draft, operator, length, run.now(), tx.now))
+  number = save(
+    (state, tx) => state.start_trial(
+      schema,
+      draft,
+      reviewed_version,
+      operator,
+      length,
+      run.now(),
+      tx.now,
+    )
+  )
   "Trial {number} is live. It will be reverted unless you confirm it within {time.format_duration(length)}.\n"
 }
 
