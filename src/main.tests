@@ -136,6 +136,15 @@ test "a draft is edited from the current mode, and only its author sees it" {
   })
 }
 
+test "a question is answered from the draft, and runs nothing" {
+  with_server(() => {
+    _ = sign_in("ann")
+    enter("ann", ["configure", "set interface eth0"])
+    expect ask("ann", "delete interface eth0?") == "eth0"
+    expect ask("ann", "show") == "interface eth0"
+  })
+}
+
 test "check lists a draft's problems until they're mended" {
   with_server(() => {
     _ = sign_in("ann")

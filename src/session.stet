@@ -57,6 +57,15 @@ pub fn Session.respond(edit self, schema: Schema, run: Run, line: [u8]) -> Text 
 }
 
 fn Session.run_line(edit self, schema: Schema, run: Run, line: [u8]) -> Text {
+  (state, now) = (database.state(), run.now())
+  version = state.settings.live(now)
+  live = version.tree.value
+  if @draft.is_empty() { @reviewed_version = version.number }
+
+  if help.parse_question(line) is some(question) {
+    return help.answer(question, @mode, schema, @shown(live))
+  }
+
   words = commands.split(line)
   command = commands.find(words.first() else return "", @mode)
   operands = words[1..]
@@ -64,11 +73,6 @@ fn Session.run_line(edit self, schema: Schema, run: Run, line: [u8]) -> Text {
 
   // Where a command takes a place, these are the words that lead to it from the top.
   from_top = @mode.place() + operands
-  (state, now) = (database.state(), run.now())
-  version = state.settings.live(now)
-  live = version.tree.value
-  if @draft.is_empty() { @reviewed_version = version.number }
-
   match command {
     :configure | :top => @mode = :editing([])
     :descend => @mode = :editing(schema.section_or_item(from_top))
@@ -88,7 +92,7 @@ fn Session.run_line(edit self, schema: Schema, run: Run, line: [u8]) -> Text {
     :revert => return trial_commands.revert(run, @operator)
     :recall => return @recall(version, state.settings.reverted_draft(now))
     :status => return trial_commands.status(state.value, now)
-    :help => return help.list_commands(commands.of_mode(@mode))
+    :help => return help.list_commands(@mode) + help.hint
     :history => return list_history(operands)
     :quit => return @quit(live)
   }
@@ -96,13 +100,12 @@ fn Session.run_line(edit self, schema: Schema, run: Run, line: [u8]) -> Text {
   ""
 }
 
-fn Session.show(self, live: Tree, top: Place) -> Text {
-  listing = if @mode is :viewing {
-    tree.listing(live, top)
-  } else {
-    tree.listing(@draft.applied_to(live), top)
-  }
+fn Session.shown(self, live: Tree) -> Tree {
+  if @mode is :viewing { live } else { @draft.applied_to(live) }
+}
 
+fn Session.show(self, live: Tree, top: Place) -> Text {
+  listing = tree.listing(@shown(live), top)
   if listing.is_empty() { "Nothing is set.\n" } else { listing }
 }
 
