@@ -13,7 +13,7 @@ import server/saved_state
 import ./refusal { Refusal }
 import ./schema { Schema }
 import ./schema_file
-import ./state { database }
+import ./state { database, store_options }
 import ./talk
 import ./uptime { Run }
 import ./watchdog
@@ -32,7 +32,7 @@ fn main() {
   tokens = config.tokens_from_env("TOKENS")
   schema = load_schema(options.schema.path())
   folder: Path = options.data?.path() else "data"
-  with saved_state.Store = database.open_in(folder) {
+  with saved_state.Store = database.open_in(folder, store_options) {
     database.upkeep().run(() => serve(options.listen, schema, tokens))
   }
 }

@@ -90,7 +90,7 @@ fn Session.run_line(edit self, schema: Schema, run: Run, line: [u8]) -> Text {
     :trial => return @start_trial(schema, run, operands)
     :confirm => return trial_commands.confirm(run, @operator)
     :revert => return trial_commands.revert(run, @operator)
-    :recall => return @recall(version, state.settings.reverted_draft(now))
+    :recall => return @recall(version, state.reverted_draft(now))
     :status => return trial_commands.status(state.value, now)
     :help => return help.list_commands(@mode) + help.hint
     :history => return list_history(operands)

@@ -12,6 +12,11 @@ const max_events = 100_000  // Older ones are dropped.
 
 pub type State {
   pub readonly settings: Settings = Settings(),
+
+  // The latest trial's edits, unless it was confirmed. Each field here is saved as one row, and
+  // a row has no room for this as well as the two trees in `settings`.
+  unconfirmed_draft: Frozen<Draft>? = none,
+
   events: store.Table<Int, Event> = store.Table(),  // They're numbered from 1.
   pub readonly event_count: Int = 0,                // It includes those that were dropped.
 }
@@ -19,6 +24,9 @@ pub type State {
 pub State is store.Tables
 
 pub const database = saved_state.Database<State>.new()
+
+// Starting a trial writes two trees and a draft, which come to about 70 MB at their largest.
+pub const store_options: saved_state.Options = saved_state.Options { max_change_bytes: 128 << 20 }
 
 pub State is saved_state.Stored {
   // This runs after every change, and nothing is saved if a rule is broken.
@@ -62,12 +70,14 @@ pub fn State.start_trial(
   }
 
   trial = @settings.start(schema, draft, operator, length, now)
+  @unconfirmed_draft = Frozen.of(draft)
   @record(Event { at, trial, action: :started(operator, length) })
   trial
 }
 
 pub fn State.confirm_trial(edit self, operator: Str, now: Now, at: Moment) -> Int {
   trial = @settings.confirm(operator, now)
+  @unconfirmed_draft = none
   @record(Event { at, trial, action: :confirmed(operator) })
   trial
 }
@@ -83,6 +93,12 @@ pub fn State.revert_if_lapsed(edit self, now: Now, at: Moment) {
   reason = @settings.trial?.lapse(now) else return
   trial = @settings.revert()
   @record(Event { at, trial, action: :reverted(reason) })
+}
+
+// Returns the latest trial's edits if it was reverted, so that they can be mended and tried again.
+pub fn State.reverted_draft(self, now: Now) -> Draft? {
+  if @settings.running_trial(now) is not none { return none }
+  (try @unconfirmed_draft).value
 }
 
 // ## History

@@ -25,7 +25,6 @@ pub type Settings {
   pub readonly confirmed: Version = Version { number: 0, tree: Frozen.of(Map()) },
   pub readonly trial: Trial? = none,  // It stays here after it lapses, until that's recorded.
   trial_count: Int = 0,
-  unconfirmed_draft: Frozen<Draft>? = none,  // The latest trial's, unless that was confirmed.
 }
   // **References.** Nothing that is or can be live refers to a missing item.
   claim tree.has_every_target(@confirmed.tree.value)
@@ -51,11 +50,6 @@ pub fn Settings.live(self, now: Now) -> Version {
   claim if @trial is none { identical(result, @confirmed) }
 
   if @running_trial(now) is some(trial) { trial.version } else { @confirmed }
-}
-
-// Returns the latest trial's edits if it was reverted, so that they can be mended and tried again.
-pub fn Settings.reverted_draft(self, now: Now) -> Draft? {
-  if @running_trial(now) is none and @unconfirmed_draft is some(draft) { draft.value } else { none }
 }
 
 // Puts a draft on trial, and returns the trial's number.
@@ -95,7 +89,6 @@ pub fn Settings.start(
   @trial_count += 1
   version = Version { number: @trial_count, tree: Frozen.of(proposed) }
   @trial = Trial { version, owner, run_id: now.run_id, ends: now.uptime + length }
-  @unconfirmed_draft = Frozen.of(draft)
   @trial_count
 }
 
@@ -118,7 +111,6 @@ pub fn Settings.confirm(edit self, operator: Str, now: Now) -> Int {
   if trial.owner != operator { fail refusal("only {trial.owner} can confirm this trial") }
   @confirmed = trial.version
   @trial = none
-  @unconfirmed_draft = none
   @confirmed.number
 }
 

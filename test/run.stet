@@ -1,0 +1,133 @@
+// Runs the built server, for what a simulation can't show: real sockets, signals, time and sizes.
+// The test runner starts this in an empty folder, and sets PROGRAM and PORT.
+import exec
+import io
+import net
+import settings
+import server/listener { Connection }
+
+// The largest tree: seven lists deep, with the longest names and values, and 10,000 entries.
+// Those are six outer items, and 526 inner ones that have 18 values each.
+const list_depth = 7
+const item_count = 526
+const values_per_item = 18
+const entry_count = 10_000
+
+fn long_name(number: Int) -> Text { "{number}".pad_start(64, 'n') }
+
+fn largest_schema() -> Text {
+  var nodes = List.filled_by(100, i => `{"type":"text","name":"` + long_name(i) + `"}`).join(",")
+  for _ in 0..list_depth {
+    nodes = `{"type":"list","name":"` + long_name(0) + `","children":[` + nodes + "]}"
+  }
+
+  "[{nodes}]"
+}
+
+fn port() -> net.Port { settings.port("PORT") else panic("PORT isn't set") }
+
+fn start_server() -> exec.Child {
+  program = Env.get("PROGRAM") else panic("PROGRAM isn't set")
+  command = exec.any_program(program, ["--listen", "127.0.0.1:{port()}", "--schema", "schema.json"])
+  tokens = exec.EnvVar { name: "TOKENS", value: "ann:0123456789abcdef" }
+  :started(server) = exec.start(command, exec.Start {
+    output: :pipe,
+    error: :inherit,
+    settings: [tokens],
+  }) else panic("the server didn't start")
+
+  if Exec.stream(server, :output)?.next() is none { panic("the server didn't start") }
+  server
+}
+
+// Returns what comes before the next prompt. No value in this test has a bracket.
+fn read_reply(edit connection: Connection) -> Text {
+  reply = connection.read_until('[', 1 << 30)
+  _ = connection.read_until(']', 4_096)
+  _ = connection.read_exact(1)
+  reply.utf8_lossy().trim_suffix("[")
+}
+
+fn ask(edit connection: Connection, line: Str, beginning: Str = "") -> Text {
+  connection.send("{line}\n")
+  reply = read_reply(edit connection)
+  if not reply.starts_with(beginning) or reply.starts_with("error") {
+    panic("`{line.first_bytes(20)}` gave {reply.first_bytes(200)}")
+  }
+
+  reply
+}
+
+fn sign_in(socket: net.Conn) -> Connection {
+  var connection = listener.wrap_outgoing(socket.id(), 60s)
+  _ = read_reply(edit connection)
+  _ = ask(edit connection, "login 0123456789abcdef", "Signed in as ann.")
+  connection
+}
+
+// Sends a command for each value in the largest tree.
+fn for_each_value(edit connection: Connection, command: Str, value: Str = "") {
+  _ = ask(edit connection, "edit {"n {long_name(0)} ".repeat(list_depth - 1)}")
+  for item in 0..item_count {
+    for setting in 0..values_per_item {
+      _ = ask(edit connection, "{command} n {long_name(item)} {long_name(setting)} {value}")
+    }
+  }
+
+  _ = ask(edit connection, "top")
+}
+
+fn expect_lines(reply: Str, count: Int) {
+  if reply.count("\n") != count { panic("expected {count} lines, but got {reply.count("\n")}") }
+}
+
+// Returns the confirmed settings, and leaves the largest possible change on trial.
+fn confirm_one_and_try_another() -> Text {
+  socket = net.connect("127.0.0.1", port())
+  var ann = sign_in(socket)
+  _ = ask(edit ann, "configure")
+  for_each_value(edit ann, "set", "a".repeat(1_000))
+  _ = ask(edit ann, "check", "The draft has no problems.")
+  _ = ask(edit ann, "trial 1h", "Trial 1 is live.")
+  _ = ask(edit ann, "confirm", "Trial 1 is confirmed.")
+  confirmed = ask(edit ann, "show")
+  expect_lines(confirmed, entry_count)
+
+  for_each_value(edit ann, "delete")  // The saved draft keeps each deletion too.
+  for_each_value(edit ann, "set", "b".repeat(1_000))
+  expect_lines(ask(edit ann, "diff"), 2 * item_count * values_per_item)
+  _ = ask(edit ann, "trial 1h", "Trial 2 is live.")
+  expect_lines(ask(edit ann, "status"), 2 * item_count * values_per_item + 1)
+  confirmed
+}
+
+fn check_restored_and_let_expire(confirmed: Str) {
+  socket = net.connect("127.0.0.1", port())
+  var ann = sign_in(socket)
+  if ask(edit ann, "show") != confirmed { panic("the restart didn't restore the settings") }
+
+  _ = ask(edit ann, "configure")
+  _ = ask(edit ann, "recall", "- ")
+  reply = ask(edit ann, "trial 1s")
+  if not reply.contains("Trial 3 is live.") { panic("the recalled draft wasn't tried") }
+  var notices = reply
+  while not notices.contains("trial 3 reverted: it wasn't confirmed in time") {
+    notices = read_reply(edit ann)
+  }
+
+  if ask(edit ann, "show") != confirmed { panic("the deadline didn't restore the settings") }
+  if not ask(edit ann, "history").contains("trial 2 reverted: the server restarted") {
+    panic("the restart wasn't recorded")
+  }
+}
+
+fn main() {
+  io.save("schema.json", largest_schema())
+  first = start_server()
+  confirmed = confirm_one_and_try_another()
+  _ = exec.stop(first, :kill, 10s)
+
+  second = start_server()
+  check_restored_and_let_expire(confirmed)
+  if exec.stop(second, :term, 10s) is not :exited(0) { panic("the server didn't stop cleanly") }
+}
