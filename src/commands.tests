@@ -21,6 +21,11 @@ test "every start of every command is accepted exactly where no other command be
   }
 }
 
+test "any line is split or refused" (line: List<u8>) {
+  words = split(line) catch _ { return }
+  expect words.all(word => not word.has('\n') and not word.has('\r'))
+}
+
 expect split(" set \t name 'a b' \"ann's\" #3 ") == ["set", "name", "a b", "ann's", "#3"]
 expect split("").is_empty()
 expect split("set name ann's") fails Refusal { message: "a quote or a backslash is unfinished" }

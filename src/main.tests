@@ -24,6 +24,7 @@ fn with_server(scenario: fn()) {
     ],
     files: [
       ("schema.json", schema_text),
+      ("smaller.json", `[{"name":"interface","type":"list","children":[]}]`),
       ("twice.json", `[{"name":"a","type":"text"},{"name":"a","type":"text"}]`),
     ],
     scenario,
@@ -173,6 +174,15 @@ test "anything but the right token closes the connection, and the lines after it
       expect reply.is_closed()
       close("stranger")
     }
+  })
+}
+
+test "a line may have 4,096 bytes, and a longer one closes the connection" {
+  with_server(() => {
+    _ = sign_in("ann")
+    expect ask("ann", "history".pad_end(4_096)) == "There have been no trials."
+    reply = write_bytes("ann", "{"history".pad_end(4_097)}\n", 1s)
+    expect reply.bytes() == "\nerror: the line is too long\n" and reply.is_closed()
   })
 }
 
@@ -392,6 +402,22 @@ test "a reverted trial's edits can be recalled after a restart, mended and tried
     expect ask("ann", "confirm") == "Trial 3 is confirmed."
     expect visit("show") == "interface eth1"
     expect ask("ann", "recall") == nothing
+  })
+}
+
+test "a new schema leaves the confirmed settings alone, but the next trial has to fit it" {
+  with_server(() => {
+    start_second_trial()
+    start(["--listen", "127.0.0.1:8090", "--schema", "smaller.json"])
+    expect visit("show") == confirmed_settings
+
+    close("ann")
+    _ = sign_in("ann")
+    enter("ann", ["configure", "delete system"])
+    expect ask("ann", "trial 1m")
+      .ends_with("`interface eth0 mtu` doesn't fit the schema, so set it again or delete it")
+    enter("ann", ["delete interface eth0 mtu"])
+    expect ask("ann", "trial 1m").starts_with("Trial 3 is live.")
   })
 }
 
