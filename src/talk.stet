@@ -22,6 +22,11 @@ pub fn handle_connection(
   run: Run,
   tokens: config.Tokens,
 ) {
+  // **Signing in.** No command is run on a connection until it has given a valid token.
+  claim before serve_operator(operator: name) {
+    last auth_throttle.verify_token_text returned outcome and outcome == :valid(name)
+  }
+
   operator = sign_in(edit connection, tokens) else return
   connection.idle_timeout = operator_idle_timeout
   serve_operator(edit connection, schema, run, operator)
