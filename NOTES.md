@@ -16,3 +16,28 @@
 4. The confirmed settings change only when I confirm my own trial in time, and then they stay.
 5. The differences that I review are all that my trial changes.
 6. Nobody sees or changes anything before signing in.
+
+## Other rules
+- A name in full is accepted even if a longer name begins with it. Case matters.
+- A draft belongs to its connection, and is lost with it. `quit` and `recall` are refused while it
+  has changes.
+- A draft is a set of edits to whatever is live. If the live settings change under it, `trial` is
+  refused until its author has run `diff` again. Where both changed a place, her edit wins.
+- `edit` doesn't add an item. Setting anything in one does.
+- There's one trial at a time, and no way to go live without one. It has to change something, and
+  it empties its owner's draft.
+- A trial's time is elapsed time, so changing the machine's date doesn't move its end.
+- A trial ends on time even if the disk is full. The history gets its record once there's room.
+- A `confirm` counts from when its turn to be saved comes. If saving it runs past the deadline,
+  others may briefly see the older settings.
+- Any operator can `recall` a reverted trial, until the next one starts.
+- An operator gets no notice of what she did herself, even on another connection.
+- Restarting with a different schema doesn't change the confirmed settings. What no longer fits has
+  to be set again, or deleted by its full name, before the next trial.
+- A connection is closed after a first line that isn't a valid `login`, a line of over 4,096 bytes,
+  or an hour of silence (a minute before signing in).
+- A tree has at most 10,000 values and items, and a draft writes at most that many. A schema is at
+  most 8 levels deep.
+- A text is at most 1,000 bytes, with no control characters. A name is 1 to 64 letters, digits or
+  `- _ . / : @`.
+- The history keeps the latest 100,000 events, and `history` shows 20 unless it's given a count.
