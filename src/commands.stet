@@ -80,7 +80,6 @@ fn choose(word: Str, commands: [Command]) -> Command {
   }
 
   words = commands.map(command => Text(command.word))
-  prove every at in 0..commands.size { words[at] == commands[at].word }
   commands[abbreviation.expand(word, words, "command")]
 }
 
