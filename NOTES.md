@@ -27,7 +27,11 @@
 - There's one trial at a time, and no way to go live without one. It has to change something, and
   it empties its owner's draft.
 - A trial's time is elapsed time, so changing the machine's date doesn't move its end.
-- A trial ends on time even if the disk is full. The history gets its record once there's room.
+- A trial ends on time even if the disk is full. The history gets its record once there's room. If
+  the server restarts before then, the record gives the restart as the reason.
+- On a full disk `confirm` is refused, but `revert` uses the store's reserve of about 1 MB. If the
+  confirmed settings don't fit in that, or no write works, `revert` says that nothing has changed,
+  and the trial runs until its deadline or a restart.
 - A `confirm` counts from when its turn to be saved comes. If saving it runs past the deadline,
   others may briefly see the older settings.
 - Any operator can `recall` a reverted trial, until the next one starts.

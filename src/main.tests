@@ -1,8 +1,8 @@
 // These tests run the real main on a simulated network, disk and clock.
 import tasks
 import server/scenarios {
-  checkpoint, close, kill, move_clock, power_loss, run_command, send_sigterm, set_disk_fault, start,
-  wait, write_bytes,
+  checkpoint, close, kill, main_host, move_clock, power_loss, run_command, send_sigterm,
+  set_disk_fault, start, wait, write_bytes,
 }
 import ./examples { schema_text }
 
@@ -421,11 +421,68 @@ test "a new schema leaves the confirmed settings alone, but the next trial has t
   })
 }
 
+// ## Full storage
+// After `use_up_free_space`, the store still has the room that it keeps in reserve. Under
+// `set_disk_fault(:full)` every write fails, even to that.
+
+const not_saved = "error: that couldn't be saved, so nothing has changed"
+
+fn use_up_free_space() { main_host().edit_disk(disk => disk.free_bytes = 0) }
+
+test "with no free space a trial can't be confirmed, but it can be reverted" {
+  with_server(() => {
+    start_second_trial()
+    use_up_free_space()
+    expect ask("ann", "confirm") == not_saved
+    expect ask("ann", "revert") == "Trial 2 is reverted."
+    expect visit("show") == confirmed_settings
+
+    power_loss()
+    start([])
+    expect later_history() == [started, "trial 2 reverted: ann asked for that"]
+  })
+}
+
+test "with no free space an expiry or a restart is still recorded at once" {
+  with_server(() => {
+    start_second_trial()
+    use_up_free_space()
+    ending = each(expired, restarted)
+    if ending == expired { wait(1m) } else { start([]) }
+    expect visit("show") == confirmed_settings
+    expect later_history() == [started, ending]
+  })
+}
+
+test "a revert that can't be saved says so, and leaves the trial to end on time" {
+  with_server(() => {
+    start_second_trial()
+    set_disk_fault(:full)
+    expect ask("ann", "revert") == not_saved
+    expect visit("show") == trial_settings
+    wait(1m)
+    expect visit("show") == confirmed_settings
+  })
+}
+
+test "an expiry that couldn't be saved before a restart is recorded as the restart" {
+  with_server(() => {
+    start_second_trial()
+    set_disk_fault(:full)
+    wait(2m)
+    kill()
+    set_disk_fault(:ok)
+    start([])
+    expect visit("show") == confirmed_settings
+    expect later_history() == [started, restarted]
+  })
+}
+
 test "a trial ends on time though the disk is full, and that's recorded once there's room" {
   with_server(() => {
     start_second_trial()
     set_disk_fault(:full)
-    expect ask("ann", "confirm") == "error: that couldn't be saved, so nothing has changed"
+    expect ask("ann", "confirm") == not_saved
     wait(1m)
     expect visit("show") == confirmed_settings
 
