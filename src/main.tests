@@ -204,6 +204,14 @@ test "a stranger may be idle for a minute, and an operator for an hour" {
 
 const confirmed_settings = "interface eth0\ninterface eth0 mtu 1500\nsystem ssh interface eth0"
 const trial_settings = "interface eth1\nsystem hostname gate\nsystem ssh interface eth1"
+const trial_differences = """
+  - interface eth0
+  - interface eth0 mtu 1500
+  + interface eth1
+  + system hostname gate
+  - system ssh interface eth0
+  + system ssh interface eth1
+  """
 
 // Ann confirms `confirmed_settings` as trial 1, and then drafts `trial_settings`.
 fn prepare_draft() {
@@ -255,15 +263,8 @@ test "anyone can see what a trial changes, and revert it" {
   with_server(() => {
     start_second_trial()
     wait(20s)
-    expect visit("status") == """
-      Trial 2 is live, and ann has 40s left to confirm it:
-      - interface eth0
-      - interface eth0 mtu 1500
-      + interface eth1
-      + system hostname gate
-      - system ssh interface eth0
-      + system ssh interface eth1
-      """
+    expect visit("status")
+      == "Trial 2 is live, and ann has 40s left to confirm it:\n{trial_differences}"
     expect visit("revert") == "Trial 2 is reverted."
     expect visit("show") == confirmed_settings
     expect visit("status").ends_with("trial 2 reverted: bo asked for that")
@@ -306,6 +307,58 @@ test "a draft builds on what someone else confirmed meanwhile, once it's been re
     expect ask("bo", "trial 1m").starts_with("Trial 3 is live.")
     expect ask("bo", "show")
       == "interface eth1\nsystem hostname bos\nsystem ssh interface eth1\nsystem ssh port 2222"
+  })
+}
+
+test "in a nested mode, diff and recall list all that the trial will change" {
+  with_server(() => {
+    prepare_draft()
+    enter("ann", [each("edit system", "edit system ssh", "edit interface eth1", "edit route new")])
+    expect ask("ann", "diff") == trial_differences
+    expect ask("ann", "trial 1m").starts_with("Trial 2 is live.")
+    expect visit("show") == trial_settings
+
+    expect ask("ann", "revert") == "Trial 2 is reverted."
+    expect ask("ann", "recall") == trial_differences
+  })
+}
+
+test "nothing that she types counts as a fresh review unless it shows the differences" {
+  with_server(() => {
+    _ = sign_in("bo")
+    enter("bo", ["configure", "set system hostname bos", "set system ssh port 2222"])
+    start_second_trial()
+    expect ask("ann", "confirm") == "Trial 2 is confirmed."
+
+    _ = send("bo", "")
+    for line in [
+      "set system hostname mine",
+      "set system hostname",
+      "delete system ssh port",
+      "delete interface eth9",
+      "show",
+      "check",
+      "status",
+      "history",
+      "help",
+      "diff ?",
+      "diff now",
+      "recall",
+      "confirm",
+      "revert",
+      "quit",
+      "",
+      "edit system ssh",
+      "up",
+      "top",
+      "exit\nconfigure",
+    ] {
+      _ = ask("bo", line)
+      expect (line, ask("bo", "trial 1m")) == (line, review_first)
+    }
+
+    expect ask("bo", "diff") == "- system hostname gate\n+ system hostname mine"
+    expect ask("bo", "trial 1m").starts_with("Trial 3 is live.")
   })
 }
 
