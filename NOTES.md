@@ -21,8 +21,9 @@
 - A name in full is accepted even if a longer name begins with it. Case matters.
 - A draft belongs to its connection, and is lost with it. `quit` and `recall` are refused while it
   has changes.
-- A draft is a set of edits to whatever is live. If the live settings change under it, `trial` is
-  refused until its author has run `diff` again. Where both changed a place, her edit wins.
+- A draft is a set of edits to whatever is live. If the live settings change under it, even if
+  they then change back, `trial` is refused until its author has run `diff` again. Where both
+  changed a place, her edit wins.
 - `edit` doesn't add an item. Setting anything in one does.
 - There's one trial at a time, and no way to go live without one. It has to change something, and
   it empties its owner's draft.

@@ -310,6 +310,27 @@ test "a draft builds on what someone else confirmed meanwhile, once it's been re
   })
 }
 
+test "a draft needs a fresh review after a trial that came and went under it" {
+  with_server(() => {
+    prepare_draft()
+    enter("ann", ["discard", "delete interface eth0 mtu"])
+    _ = sign_in("bo")
+    enter("bo", ["configure", "delete system ssh", "set system hostname bos"])
+    expect ask("bo", "trial 1m").starts_with("Trial 2 is live.")
+
+    // She deletes what looks like just his hostname, and it would now take her SSH settings.
+    _ = send("ann", "")
+    expect ask("ann", "show system") == "system hostname bos"
+    enter("ann", ["delete system"])
+    if each(true, false) { _ = ask("bo", "revert") } else { wait(1m) }
+
+    _ = send("ann", "")
+    expect ask("ann", "trial 1m") == review_first
+    expect ask("ann", "diff") == "- interface eth0 mtu 1500\n- system ssh interface eth0"
+    expect ask("ann", "trial 1m").starts_with("Trial 3 is live.")
+  })
+}
+
 test "in a nested mode, diff and recall list all that the trial will change" {
   with_server(() => {
     prepare_draft()

@@ -10,7 +10,7 @@ import ./schema { Schema }
 import ./state { database }
 import ./tree { Place, Tree }
 import ./trial_commands
-import ./trials { Version }
+import ./trials { Revision }
 import ./uptime { Run }
 
 const default_history_size = 20
@@ -21,18 +21,18 @@ pub type Session {
   mode: Mode = :viewing,
   draft: Draft = Draft(),
   // What was live when she began the draft, or last saw its differences.
-  reviewed_version: Int = 0,
+  reviewed: Revision,
   pub readonly has_quit: Bool = false,
 }
 
 // Returns the session and its first words. They say what became of the latest trial, since she may
 // be coming back after it cut her off.
 pub fn begin(operator: Str, run: Run) -> (Session, Text) {
-  state = database.state()
+  (state, now) = (database.state(), run.now())
   welcome = "Signed in as {operator}. Type `help` for the commands.\n"
   (
-    Session { operator, events_seen: state.event_count },
-    welcome + trial_commands.status(state.value, run.now()),
+    Session { operator, events_seen: state.event_count, reviewed: state.settings.revision(now) },
+    welcome + trial_commands.status(state.value, now),
   )
 }
 
@@ -58,9 +58,9 @@ pub fn Session.respond(edit self, schema: Schema, run: Run, line: [u8]) -> Text 
 
 fn Session.run_line(edit self, schema: Schema, run: Run, line: [u8]) -> Text {
   (state, now) = (database.state(), run.now())
-  version = state.settings.live(now)
+  (version, revision) = (state.settings.live(now), state.settings.revision(now))
   live = version.tree.value
-  if @draft.is_empty() { @reviewed_version = version.number }
+  if @draft.is_empty() { @reviewed = revision }
 
   if help.parse_question(line) is some(question) {
     return help.answer(question, @mode, schema, @shown(live))
@@ -81,7 +81,7 @@ fn Session.run_line(edit self, schema: Schema, run: Run, line: [u8]) -> Text {
     :show => return @show(live, schema.place_of(from_top))
     :set => editing.set(edit @draft, schema, from_top)
     :delete => editing.delete(edit @draft, schema, live, from_top)
-    :diff => return @diff(version)
+    :diff => return @diff(live, revision)
     :check_draft => {
       review.check_fit(schema, @draft.applied_to(live))
       return "The draft has no problems.\n"
@@ -90,7 +90,7 @@ fn Session.run_line(edit self, schema: Schema, run: Run, line: [u8]) -> Text {
     :trial => return @start_trial(schema, run, operands)
     :confirm => return trial_commands.confirm(run, @operator)
     :revert => return trial_commands.revert(run, @operator)
-    :recall => return @recall(version, state.reverted_draft(now))
+    :recall => return @recall(live, revision, state.reverted_draft(now))
     :status => return trial_commands.status(state.value, now)
     :help => return help.list_commands(@mode) + help.hint
     :history => return list_history(operands)
@@ -109,25 +109,25 @@ fn Session.show(self, live: Tree, top: Place) -> Text {
   if listing.is_empty() { "Nothing is set.\n" } else { listing }
 }
 
-fn Session.diff(edit self, live: Version) -> Text {
-  @reviewed_version = live.number
-  differences = tree.differences(live.tree.value, @draft.applied_to(live.tree.value))
+fn Session.diff(edit self, live: Tree, revision: Revision) -> Text {
+  @reviewed = revision
+  differences = tree.differences(live, @draft.applied_to(live))
   if differences.is_empty() { "The draft changes nothing.\n" } else { differences }
 }
 
 fn Session.start_trial(edit self, schema: Schema, run: Run, operands: [Text]) -> Text {
   [length] = operands else fail wrong_usage(:trial)
-  reply = trial_commands.start(schema, run, @operator, @draft, @reviewed_version, length)
+  reply = trial_commands.start(schema, run, @operator, @draft, @reviewed, length)
   @draft = Draft()
   reply
 }
 
-fn Session.recall(edit self, live: Version, take reverted: Draft?) -> Text {
+fn Session.recall(edit self, live: Tree, revision: Revision, take reverted: Draft?) -> Text {
   draft =
     reverted else fail refusal("the latest trial wasn't reverted, so there's nothing to recall")
-  @check_nothing_to_lose(live.tree.value)
+  @check_nothing_to_lose(live)
   @draft = draft
-  @diff(live)
+  @diff(live, revision)
 }
 
 fn Session.check_nothing_to_lose(self, live: Tree) {

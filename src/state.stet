@@ -5,7 +5,7 @@ import ./draft { Draft }
 import ./history { Event }
 import ./refusal { refusal }
 import ./schema { Schema }
-import ./trials { Settings }
+import ./trials { Revision, Settings }
 import ./uptime { Now }
 
 const max_events = 100_000  // Older ones are dropped.
@@ -58,14 +58,14 @@ pub fn State.start_trial(
   edit self,
   schema: Schema,
   draft: Draft,
-  reviewed_version: Int,
+  reviewed: Revision,
   operator: Str,
   length: Duration,
   now: Now,
   at: Moment,
 ) -> Int {
   @revert_if_lapsed(now, at)
-  if @settings.trial is none and reviewed_version != @settings.confirmed.number {
+  if @settings.trial is none and reviewed != @settings.revision(now) {
     fail refusal("the live settings changed under your draft, so review `diff` first")
   }
 

@@ -9,7 +9,7 @@ fn start_at(edit state: State, uptime: Duration) -> Int {
   state.start_trial(
     example_schema(),
     draft_with(["interface eth0"]),
-    0,
+    state.settings.revision(at(uptime)),
     "ann",
     1m,
     at(uptime),

@@ -8,6 +8,7 @@ import ./refusal { refusal, Refusal }
 import ./schema { Schema }
 import ./state { database, State }
 import ./tree
+import ./trials { Revision }
 import ./uptime { Now, Run }
 
 pub fn start(
@@ -15,21 +16,13 @@ pub fn start(
   run: Run,
   operator: Str,
   draft: Draft,
-  reviewed_version: Int,
+  reviewed: Revision,
   length_word: Str,
 ) -> Text {
   length = time.parse_duration(length_word) else fail bad_length()
   if length <= 0s { fail bad_length() }
   number = save(
-    (state, tx) => state.start_trial(
-      schema,
-      draft,
-      reviewed_version,
-      operator,
-      length,
-      run.now(),
-      tx.now,
-    )
+    (state, tx) => state.start_trial(schema, draft, reviewed, operator, length, run.now(), tx.now)
   )
   "Trial {number} is live. It will be reverted unless you confirm it within {time.format_duration(length)}.\n"
 }

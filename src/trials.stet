@@ -14,6 +14,10 @@ import ./uptime { Now }
 // `number` is that of the trial that made the tree, or 0 for the empty one of a new server.
 pub data Version { number: Int, tree: Frozen<Tree> }
 
+// This changes whenever the live settings do, and never changes back. A version's number alone
+// would, since reverting a trial makes the older version live again.
+pub data Revision { trial_count: Int, version_number: Int }
+
 pub data Trial { version: Version, owner: Text, run_id: Text, ends: Duration }
 
 // Returns why the trial is over, if it is.
@@ -50,6 +54,10 @@ pub fn Settings.live(self, now: Now) -> Version {
   claim if @trial is none { identical(result, @confirmed) }
 
   if @running_trial(now) is some(trial) { trial.version } else { @confirmed }
+}
+
+pub fn Settings.revision(self, now: Now) -> Revision {
+  Revision { trial_count: @trial_count, version_number: @live(now).number }
 }
 
 // Puts a draft on trial, and returns the trial's number.
