@@ -7,11 +7,11 @@ import ./help
 import ./refusal { refusal, Refusal }
 import ./review
 import ./schema { Schema }
-import ./state { database }
+import ./state { database, State }
 import ./tree { Place, Tree }
 import ./trial_commands
 import ./trials { Revision }
-import ./uptime { Run }
+import ./uptime { Now, Run }
 
 const default_history_size = 20
 
@@ -24,6 +24,9 @@ pub type Session {
   reviewed: Revision,
   pub readonly has_quit: Bool = false,
 }
+  claim every method except [respond, run_line, run_command, diff, recall] {
+    @reviewed == old @reviewed
+  }
 
 // Returns the session and its first words. They say what became of the latest trial, since she may
 // be coming back after it cut her off.
@@ -53,23 +56,70 @@ pub fn Session.prompt(self) -> Text {
 }
 
 pub fn Session.respond(edit self, schema: Schema, run: Run, line: [u8]) -> Text {
-  @run_line(schema, run, line) catch Refusal(refused) { "error: {refused.message}\n" }
+  state = database.state()
+  @run_line(schema, run, state.value, run.now(), line) catch Refusal(refused) {
+    "error: {refused.message}\n"
+  }
 }
 
-fn Session.run_line(edit self, schema: Schema, run: Run, line: [u8]) -> Text {
-  (state, now) = (database.state(), run.now())
-  (version, revision) = (state.settings.live(now), state.settings.revision(now))
-  live = version.tree.value
-  if @draft.is_empty() { @reviewed = revision }
+fn Session.run_line(
+  edit self,
+  schema: Schema,
+  run: Run,
+  state: State,
+  now: Now,
+  line: [u8],
+) -> Text {
+  // **Reviewing.** Once a draft has edits, nothing counts as a review of it but a reply that lists
+  // all of its differences.
+  claim if @reviewed != old @reviewed and not (old @draft).is_empty() {
+    succeeds and @is_review(result, state, now)
+  }
+
+  claim @reviewed == old @reviewed or @reviewed == state.settings.revision(now)
+
+  if @draft.is_empty() { @reviewed = state.settings.revision(now) }
 
   if help.parse_question(line) is some(question) {
-    return help.answer(question, @mode, schema, @shown(live))
+    return help.answer(question, @mode, schema, @shown(state.settings.live(now).tree.value))
   }
 
   words = commands.split(line)
   command = commands.find(words.first() else return "", @mode)
   operands = words[1..]
   if not command.accepts(operands.size) { fail wrong_usage(command) }
+  @run_command(schema, run, state, now, command, operands)
+}
+
+// Whether `reply` lists all that the draft would change in the live settings, whatever the mode.
+spec fn Session.is_review(self, reply: Str, state: State, now: Now) -> Bool {
+  live = state.settings.live(now).tree.value
+  @reviewed == state.settings.revision(now)
+    and tree.lists_differences(reply, live, @draft.applied_to(live))
+}
+
+fn Session.run_command(
+  edit self,
+  schema: Schema,
+  run: Run,
+  state: State,
+  now: Now,
+  command: Command,
+  operands: [Text],
+) -> Text {
+  claim if succeeds and command is :diff | :recall {
+    @is_review(result, state, now)
+  } else {
+    @reviewed == old @reviewed
+  }
+
+  // What goes on trial is her draft as it stands, along with what she reviewed it against.
+  claim before trial_commands.start(draft: tried, reviewed: revision) {
+    command is :trial and identical(tried, old @draft) and revision == old @reviewed
+  }
+
+  (version, revision) = (state.settings.live(now), state.settings.revision(now))
+  live = version.tree.value
 
   // Where a command takes a place, these are the words that lead to it from the top.
   from_top = @mode.place() + operands
@@ -91,7 +141,7 @@ fn Session.run_line(edit self, schema: Schema, run: Run, line: [u8]) -> Text {
     :confirm => return trial_commands.confirm(run, @operator)
     :revert => return trial_commands.revert(run, @operator)
     :recall => return @recall(live, revision, state.reverted_draft(now))
-    :status => return trial_commands.status(state.value, now)
+    :status => return trial_commands.status(state, now)
     :help => return help.list_commands(@mode) + help.hint
     :history => return list_history(operands)
     :quit => return @quit(live)

@@ -50,11 +50,30 @@ pub fn changed_places(before: Tree, after: Tree) -> List<Place> {
 
 // Returns a line with `-` for each entry that goes, and one with `+` for each that comes.
 pub fn differences(before: Tree, after: Tree) -> Text {
+  claim lists_differences(result, before, after)
+
   var text = ""
-  for place in changed_places(before, after) {
-    if before.get(place) is some(entry) { text.add("- {entry.line(place)}\n") }
-    if after.get(place) is some(entry) { text.add("+ {entry.line(place)}\n") }
+  places = changed_places(before, after)
+  for at, place in places {
+    invariant every done in places[..at] { lists_place(text, before, after, done) }
+
+    if before.get(place) is some(entry) { text.add(entry.signed_line("-", place)) }
+    if after.get(place) is some(entry) { text.add(entry.signed_line("+", place)) }
   }
 
   text
+}
+
+fn Entry.signed_line(self, sign: Str, place: Place) -> Text { "{sign} {@line(place)}\n" }
+
+// Whether `text` has the old and the new entry of every place where the trees differ.
+pub spec fn lists_differences(text: Str, before: Tree, after: Tree) -> Bool {
+  every place: Place {
+    if before.get(place) != after.get(place) { lists_place(text, before, after, place) }
+  }
+}
+
+spec fn lists_place(text: Str, before: Tree, after: Tree, place: Place) -> Bool {
+  (before.get(place) is not some(gone) or text.contains(gone.signed_line("-", place)))
+    and (after.get(place) is not some(added) or text.contains(added.signed_line("+", place)))
 }

@@ -35,6 +35,7 @@ pub type Settings {
   claim if @trial is some(trial) { tree.has_every_target(trial.version.tree.value) }
 
   claim every method except [confirm] { identical(@confirmed, old @confirmed) }
+  claim every method { @follows(old self) }
 
 pub Settings is store.Row
 
@@ -129,4 +130,40 @@ pub fn Settings.revert(edit self) -> Int {
 
   trial = @trial.take() else fail refusal("no trial is running")
   trial.version.number
+}
+
+// ## Why a revision can stand for the tree that was reviewed
+
+// Whether these settings could be a later state of `earlier`. A tree can only be new to them if a
+// trial has been counted for it.
+pub spec fn Settings.follows(self, earlier: Settings) -> Bool {
+  has_nothing_new = earlier.has_version(@confirmed)
+    and (@trial is not some(trial) or earlier.has_version(trial.version))
+  @trial_count >= earlier.trial_count
+    and (@trial_count > earlier.trial_count or has_nothing_new)
+    and (@is_numbered() or not earlier.is_numbered())
+}
+
+spec fn Settings.has_version(self, version: Version) -> Bool {
+  identical(version, @confirmed) or (@trial is some(trial) and identical(version, trial.version))
+}
+
+// Whether the versions have different numbers, which have both been counted.
+spec fn Settings.is_numbered(self) -> Bool {
+  @confirmed.number <= @trial_count
+    and (@trial is not some(trial) or @confirmed.number < trial.version.number <= @trial_count)
+}
+
+pub proof fn new_settings_are_numbered() { claim Settings().is_numbered() }
+
+pub proof fn follows_is_transitive(first: Settings, second: Settings, third: Settings) {
+  require second.follows(first), third.follows(second)
+  claim third.follows(first)
+}
+
+// However many changes came between, the same revision means the same live tree.
+pub proof fn same_revision_same_tree(earlier: Settings, then: Now, later: Settings, now: Now) {
+  require earlier.is_numbered(), later.follows(earlier)
+  require later.revision(now) == earlier.revision(then)
+  claim identical(later.live(now), earlier.live(then))
 }
