@@ -3,9 +3,26 @@ import ./refusal { refusal }
 import ./schema { Node, Schema }
 import ./tree { has_every_target, max_entries, Entry, Place, Tree }
 
+// Whether every setting that the schema declares as a reference is to an item in the declared list.
+// `has_every_target` alone would pass one that was kept as plain text.
+pub spec fn has_declared_targets(schema: Schema, tree: Tree) -> Bool {
+  every place, entry in tree { has_declared_target(schema, tree, place, entry) }
+}
+
+spec fn has_declared_target(schema: Schema, tree: Tree, place: Place, entry: Entry) -> Bool {
+  some(:setting(setting)) = schema.declared_at(place) else return true
+  :reference(list) = setting.value_type else return true
+  entry is :reference(item)
+    and item.size == list.size + 1
+    and item.starts_with(list)
+    and tree.get(item) == :item
+}
+
 // Refuses a tree that has problems, and lists them all.
 pub fn check_fit(schema: Schema, tree: Tree) {
-  claim if succeeds { has_every_target(tree) }
+  claim if succeeds {
+    has_every_target(tree) and has_declared_targets(schema, tree)
+  }
 
   found = problems(schema, tree)
   if not found.is_empty() {
@@ -14,7 +31,9 @@ pub fn check_fit(schema: Schema, tree: Tree) {
 }
 
 pub fn problems(schema: Schema, tree: Tree) -> List<Text> {
-  claim if result.is_empty() { has_every_target(tree) }
+  claim if result.is_empty() {
+    has_every_target(tree) and has_declared_targets(schema, tree)
+  }
 
   var found = List<Text>()
   if tree.size > max_entries {
@@ -30,6 +49,7 @@ pub fn problems(schema: Schema, tree: Tree) -> List<Text> {
 fn add_problems(edit found: List<Text>, schema: Schema, tree: Tree, place: Place, entry: Entry) {
   claim found.size >= (old found).size
   claim if entry is :reference(item) and tree.get(item) != :item { not found.is_empty() }
+  claim if found.is_empty() { has_declared_target(schema, tree, place, entry) }
 
   // An entry fitted when it was set, but the server may have restarted with another schema since.
   misfit = "`{place.join(" ")}` doesn't fit the schema, so set it again or delete it"

@@ -23,11 +23,34 @@ pub data Target {
   rest: [Text],  // The words that came after a setting's name.
 }
 
+// Returns what the schema declares at a place that's named in full. It knows nothing of
+// abbreviations, so that claims can hold `follow` to it.
+pub spec fn Schema.declared_at(self, place: [Text]) -> Found? {
+  name = place.last() else return some(:section(@nodes))
+  match try @declared_at(place[..place.size - 1]) {
+    :section(nodes) | :item(nodes) => {
+      at = try nodes.find_where(node => node.name == name)
+      match nodes[at].shape {
+        :section(inner) => :section(inner)
+        :list(inner) => :list(inner)
+        :setting(setting) => :setting(setting)
+      }
+    }
+    :list(nodes) => :item(nodes)
+    :setting(_) => none
+  }
+}
+
 // Follows words down from the top. Any of the schema's names may be abbreviated. An item's name
 // can't be, since a new name has to be able to begin as an old one does.
 pub fn Schema.follow(self, words: [Text]) -> Target {
+  claim if succeeds and result.place == words { identical(@declared_at(words), some(result.found)) }
+
   var place = Place(), items = List<Place>(), found: Found = :section(@nodes)
-  for word in words {
+  for at, word in words {
+    invariant place.size == at
+    invariant if place == words[..at] { identical(@declared_at(words[..at]), some(found)) }
+
     match found {
       :section(nodes) | :item(nodes) => {
         node = nodes[abbreviation.expand(word, nodes.map(each => each.name), "setting or section")]

@@ -33,11 +33,31 @@ pub data Bounds { min: Int = Int.min_value(), max: Int = Int.max_value() }
 pub data Choices { of: List<Text> }
 pub data Target { to: Place }
 
+// Whether the nodes have the declarations' names and nesting, and each reference's list.
+spec fn keeps_references(declarations: [Declaration], nodes: [Node]) -> Bool {
+  nodes.size == declarations.size and every at, declaration in declarations {
+    nodes[at].name == declaration.name and shape_keeps_references(declaration, nodes[at].shape)
+  }
+}
+
+spec fn shape_keeps_references(declaration: Declaration, shape: Shape) -> Bool {
+  match declaration.kind.value {
+    :section(inner) => shape is :section(nodes) and keeps_references(inner.children, nodes)
+    :list(inner) => shape is :list(nodes) and keeps_references(inner.children, nodes)
+    :reference(target) => shape is :setting(setting) and setting.value_type == :reference(target.to)
+    :text | :integer(_) | :choice(_) | :address | :network => shape is :setting(_)
+  }
+}
+
 pub fn build(declarations: [Declaration]) -> Schema {
+  claim if succeeds { keeps_references(declarations, result.nodes) }
+
   Schema { nodes: build_nodes(declarations, [], declarations) }
 }
 
 fn build_nodes(declarations: [Declaration], parent: Place, top: [Declaration]) -> List<Node> {
+  claim if succeeds { keeps_references(declarations, result) }
+
   if parent.size >= max_nesting { fail mistake(parent, "is nested over {max_nesting} deep") }
   check_names(declarations.map(declaration => declaration.name), parent)
 
@@ -57,6 +77,8 @@ fn build_nodes(declarations: [Declaration], parent: Place, top: [Declaration]) -
 }
 
 fn build_shape(declaration: Declaration, place: Place, top: [Declaration]) -> Shape {
+  claim if succeeds { shape_keeps_references(declaration, result) }
+
   value_type: ValueType = match declaration.kind.value {
     :section(inner) => return :section(build_nodes(inner.children, place, top))
     :list(inner) => return :list(build_nodes(inner.children, place, top))

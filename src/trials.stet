@@ -72,6 +72,9 @@ pub fn Settings.start(
 ) -> Int {
   claim if fails { identical(self, old self) }
   claim if succeeds { old @trial is none and @trial?.owner == owner }
+  claim if succeeds {
+    @trial is some(trial) and review.has_declared_targets(schema, trial.version.tree.value)
+  }
 
   // **Restoring.** The draft is live until its time is up or the server restarts, and from then on
   // the settings are exactly those that were last confirmed.

@@ -52,6 +52,10 @@ pub fn ValueType.parse(self, word: Str) -> Entry {
 
 // Whether `parse` could have made this entry.
 pub fn ValueType.allows(self, entry: Entry) -> Bool {
+  claim if result and self is :reference(list) {
+    entry is :reference(item) and item.size == list.size + 1 and item.starts_with(list)
+  }
+
   (@parse(entry.word() else return false) catch _ { return false }) == entry
 }
 
