@@ -1,12 +1,13 @@
 // The saved data, and the rules that every change to it has to follow.
+import server/rules
 import server/saved_state
 import server/store
 import ./draft { Draft }
-import ./history { Event }
+import ./history { Event, Reason }
 import ./refusal { refusal }
 import ./schema { Schema }
 import ./trials { Revision, Settings }
-import ./uptime { Now }
+import ./uptime { Now, Run }
 
 const max_events = 100_000  // Older ones are dropped.
 
@@ -52,19 +53,43 @@ pub State is saved_state.Stored {
 }
 
 // ## Trials
-// `now` is what a trial is measured by, and `at` is the date for the history.
 
-pub fn State.start_trial(
-  edit self,
-  schema: Schema,
-  draft: Draft,
+// A draft that `operator` wants to try, and the settings that she reviewed it against.
+pub data Proposal {
+  schema: read Schema,
+  draft: read Draft,
   reviewed: Revision,
   operator: Str,
   length: Duration,
-  now: Now,
-  at: Moment,
-) -> Int {
+}
+
+pub type Request = start(Proposal) | confirm(by: Str) | revert(by: Str) | record_lapse
+
+// Every change is saved through here. Returns the latest trial's number, once that's on disk.
+pub fn save_change(run: Run, request: Request) -> Int {
+  database.change(rules.no_caller(), (state, tx) => {
+    if request is :revert(_) | :record_lapse { tx.allow_when_full() }
+
+    // The time is read inside the change, so that waiting for a turn can't make a late one count.
+    state.apply(request, run.now(), tx.now)
+    state.settings.trial_count
+  })
+}
+
+// `now` is what a trial is measured by, and `at` is the date for the history. If this fails, the
+// store drops its edits.
+fn State.apply(edit self, request: Request, now: Now, at: Moment) {
   @revert_if_lapsed(now, at)
+  match request {
+    :start(proposal) => @start_trial(proposal, now, at)
+    :confirm(operator) => @confirm_trial(operator, now, at)
+    :revert(operator) => @revert_trial(:requested(operator), at)
+    :record_lapse => {}
+  }
+}
+
+fn State.start_trial(edit self, proposal: Proposal, now: Now, at: Moment) {
+  Proposal { schema, draft, reviewed, operator, length } = proposal
   if @settings.trial is none and reviewed != @settings.revision(now) {
     fail refusal("the live settings changed under your draft, so review `diff` first")
   }
@@ -72,27 +97,21 @@ pub fn State.start_trial(
   trial = @settings.start(schema, draft, operator, length, now)
   @unconfirmed_draft = Frozen.of(draft)
   @record(Event { at, trial, action: :started(operator, length) })
-  trial
 }
 
-pub fn State.confirm_trial(edit self, operator: Str, now: Now, at: Moment) -> Int {
+fn State.confirm_trial(edit self, operator: Str, now: Now, at: Moment) {
   trial = @settings.confirm(operator, now)
   @unconfirmed_draft = none
   @record(Event { at, trial, action: :confirmed(operator) })
-  trial
 }
 
-pub fn State.revert_trial(edit self, operator: Str, now: Now, at: Moment) -> Int {
-  @revert_if_lapsed(now, at)
-  trial = @settings.revert()
-  @record(Event { at, trial, action: :reverted(:requested(operator)) })
-  trial
-}
-
-pub fn State.revert_if_lapsed(edit self, now: Now, at: Moment) {
-  reason = @settings.trial?.lapse(now) else return
+fn State.revert_trial(edit self, take reason: Reason, at: Moment) {
   trial = @settings.revert()
   @record(Event { at, trial, action: :reverted(reason) })
+}
+
+fn State.revert_if_lapsed(edit self, now: Now, at: Moment) {
+  if @settings.trial?.lapse(now) is some(reason) { @revert_trial(reason, at) }
 }
 
 // Returns the latest trial's edits if it was reverted, so that they can be mended and tried again.

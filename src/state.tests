@@ -6,15 +6,15 @@ const epoch = Moment.epoch()
 fn at(uptime: Duration) -> Now { Now { run_id: "first", uptime } }
 
 fn start_at(edit state: State, uptime: Duration) -> Int {
-  state.start_trial(
-    example_schema(),
-    draft_with(["interface eth0"]),
-    state.settings.revision(at(uptime)),
-    "ann",
-    1m,
-    at(uptime),
-    epoch,
-  )
+  (schema, draft) = (example_schema(), draft_with(["interface eth0"]))
+  reviewed = state.settings.revision(at(uptime))
+  proposal = Proposal { schema, draft, reviewed, operator: "ann", length: 1m }
+  apply_at(edit state, :start(proposal), uptime)
+}
+
+fn apply_at(edit state: State, request: Request, uptime: Duration) -> Int {
+  state.apply(request, at(uptime), epoch)
+  state.settings.trial_count
 }
 
 // Returns whether the rules allow this edit while Ann's trial is running.
@@ -29,8 +29,9 @@ fn is_allowed(make_edit: fn(edit State) -> Int fails Refusal) -> Bool {
 }
 
 test "the rules allow each way in which a trial ends" {
-  expect is_allowed(state => state.confirm_trial("ann", at(1s), epoch))
-  expect is_allowed(state => state.revert_trial("bo", at(1s), epoch))
+  expect is_allowed(state => apply_at(edit state, :confirm("ann"), 1s))
+  expect is_allowed(state => apply_at(edit state, :revert("bo"), 1s))
+  expect is_allowed(state => apply_at(edit state, :record_lapse, 1m))
   expect is_allowed(state => start_at(edit state, 1m))
 }
 

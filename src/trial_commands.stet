@@ -1,12 +1,10 @@
 // The commands about trials. One that changes anything is answered only once that's on disk.
 import error
 import time
-import server/rules
-import server/saved_state { Tx }
 import ./draft { Draft }
 import ./refusal { refusal, Refusal }
 import ./schema { Schema }
-import ./state { database, State }
+import ./state { save_change, Proposal, Request, State }
 import ./tree
 import ./trials { Revision }
 import ./uptime { Now, Run }
@@ -21,9 +19,7 @@ pub fn start(
 ) -> Text {
   length = time.parse_duration(length_word) else fail bad_length()
   if length <= 0s { fail bad_length() }
-  number = save(
-    (state, tx) => state.start_trial(schema, draft, reviewed, operator, length, run.now(), tx.now)
-  )
+  number = save(run, :start(Proposal { schema, draft, reviewed, operator, length }))
   "Trial {number} is live. It will be reverted unless you confirm it within {time.format_duration(length)}.\n"
 }
 
@@ -32,22 +28,17 @@ fn bad_length() -> Refusal {
 }
 
 pub fn confirm(run: Run, operator: Str) -> Text {
-  number = save((state, tx) => state.confirm_trial(operator, run.now(), tx.now))
+  number = save(run, :confirm(operator))
   "Trial {number} is confirmed.\n"
 }
 
 pub fn revert(run: Run, operator: Str) -> Text {
-  number = save((state, tx) => {
-    tx.allow_when_full()
-    state.revert_trial(operator, run.now(), tx.now)
-  })
-
+  number = save(run, :revert(operator))
   "Trial {number} is reverted.\n"
 }
 
-// The time is read inside the change, so that waiting for a turn can't make a late one count.
-fn save(change: saved_state.Edit<State, Int, Refusal>) -> Int {
-  database.change(rules.no_caller(), change) catch error.Error(failure) {
+fn save(run: Run, request: Request) -> Int {
+  save_change(run, request) catch error.Error(failure) {
     Log.line("can't save a change: {failure}")
     if failure.had_no_effect() {
       fail refusal("that couldn't be saved, so nothing has changed")

@@ -28,7 +28,7 @@ pub fn Trial.lapse(self, now: Now) -> Reason? {
 pub type Settings {
   pub readonly confirmed: Version = Version { number: 0, tree: Frozen.of(Map()) },
   pub readonly trial: Trial? = none,  // It stays here after it lapses, until that's recorded.
-  trial_count: Int = 0,
+  pub readonly trial_count: Int = 0,
 }
   // **References.** Nothing that is or can be live refers to a missing item.
   claim tree.has_every_target(@confirmed.tree.value)

@@ -1,8 +1,7 @@
 // Records each trial that runs out of time or is cut short by a restart. Such a trial has already
 // stopped being live, so a full disk delays only the record.
 import tasks
-import server/rules
-import ./state { database }
+import ./state { database, save_change }
 import ./uptime { Run }
 
 const retry_delay = 5s
@@ -25,8 +24,5 @@ fn wait_or_record(run: Run) {
     return
   }
 
-  database.change(rules.no_caller(), (state, tx) => {
-    tx.allow_when_full()
-    state.revert_if_lapsed(run.now(), tx.now)
-  })
+  _ = save_change(run, :record_lapse)
 }
