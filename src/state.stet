@@ -5,8 +5,10 @@ import server/store
 import ./draft { Draft }
 import ./history { Event, Reason }
 import ./refusal { refusal }
+import ./review
 import ./schema { Schema }
-import ./trials { Revision, Settings }
+import ./tree { Place, Tree }
+import ./trials { Revision, Settings, Trial }
 import ./uptime { Now, Run }
 
 const max_events = 100_000  // Older ones are dropped.
@@ -72,13 +74,68 @@ pub fn save_change(run: Run, request: Request) -> Int {
 
     // The time is read inside the change, so that waiting for a turn can't make a late one count.
     state.apply(request, run.now(), tx.now)
-    state.settings.trial_count
+    state.settings.latest_trial_number()
   })
 }
 
 // `now` is what a trial is measured by, and `at` is the date for the history. If this fails, the
 // store drops its edits.
 fn State.apply(edit self, request: Request, now: Now, at: Moment) {
+  spec earlier = old @settings
+  spec was_running = earlier.trial is some(trial) and is_in_time(trial, now)
+  spec is_left_alone = earlier.trial is none or (was_running and request is :record_lapse)
+  claim @settings.follows(earlier)
+
+  // **Confirming.** It works exactly for her own trial, in time, and nothing else changes the
+  // confirmed settings.
+  claim if request is :confirm(operator) {
+    succeeds == (was_running and earlier.trial?.owner == operator)
+  }
+
+  claim if succeeds and request is :confirm(_) {
+    identical(some(@settings.confirmed), earlier.trial?.version)
+  } else {
+    identical(@settings.confirmed, earlier.confirmed)
+  }
+
+  // **Restoring.** A running trial can always be reverted, and one that's over can always be
+  // cleared away. A trial that stays keeps its tree and its deadline.
+  claim if request is :revert(_) { succeeds == was_running }
+  claim if request is :record_lapse { succeeds }
+  claim if succeeds and request is not :start(_) {
+    if is_left_alone { identical(@settings.trial, earlier.trial) } else { @settings.trial is none }
+  }
+
+  // **Starting.** A trial is just what was asked for, on top of just what was reviewed.
+  claim if succeeds and request is :start(proposal) {
+    not was_running
+      and proposal.reviewed == earlier.revision(now)
+      and @settings.trial is some(trial)
+      and is_trial_of(trial, proposal, earlier.confirmed.tree.value, now)
+  }
+
+  // **The history.** It gets one event for a trial's end and one for a start, and each is true.
+  claim if succeeds {
+    endings = if is_left_alone { 0 } else { 1 }
+    starts = if request is :start(_) { 1 } else { 0 }
+    @event_count == old @event_count + endings + starts
+  }
+
+  claim if succeeds and not is_left_alone and earlier.trial is some(trial) {
+    @events.row(old @event_count + 1) is some(event)
+      and event.at == at
+      and is_true_ending(event, trial, request, now)
+  }
+
+  claim if succeeds and request is :start(proposal) {
+    @events.row(@event_count) is some(event)
+      and event.at == at
+      and event.trial == @settings.trial?.version.number
+      and event.action is :started(by, length)
+      and by == proposal.operator
+      and length == proposal.length
+  }
+
   @revert_if_lapsed(now, at)
   match request {
     :start(proposal) => @start_trial(proposal, now, at)
@@ -133,3 +190,30 @@ pub fn State.events_after(self, count: Int) -> List<Event> { @events.all().after
 
 // Returns the latest `count` events, or as many as there are, oldest first.
 pub fn State.latest_events(self, count: Size) -> List<Event> { @events_after(@event_count - count) }
+
+// ## Terms for the claims
+// These say again what src/trials.stet works out, so that a slip there can't hide in both.
+
+spec fn is_in_time(trial: Trial, now: Now) -> Bool {
+  trial.run_id == now.run_id and now.uptime < trial.ends
+}
+
+spec fn is_trial_of(trial: Trial, proposal: Proposal, confirmed: Tree, now: Now) -> Bool {
+  tried = trial.version.tree.value
+  trial.owner == proposal.operator
+    and trial.run_id == now.run_id
+    and trial.ends == now.uptime + proposal.length
+    and review.has_declared_targets(proposal.schema, tried)
+    and every place: Place { tried.get(place) == proposal.draft.entry(confirmed, place) }
+}
+
+spec fn is_true_ending(event: Event, trial: Trial, request: Request, now: Now) -> Bool {
+  event.trial == trial.version.number and match event.action {
+    :confirmed(by) => request is :confirm(operator) and operator == by and is_in_time(trial, now)
+    :reverted(:requested(by)) =>
+      request is :revert(operator) and operator == by and is_in_time(trial, now)
+    :reverted(:expired) => trial.run_id == now.run_id and now.uptime >= trial.ends
+    :reverted(:restarted) => trial.run_id != now.run_id
+    :started(_, _) => false
+  }
+}

@@ -14,7 +14,7 @@ fn start_at(edit state: State, uptime: Duration) -> Int {
 
 fn apply_at(edit state: State, request: Request, uptime: Duration) -> Int {
   state.apply(request, at(uptime), epoch)
-  state.settings.trial_count
+  state.settings.latest_trial_number()
 }
 
 // Returns whether the rules allow this edit while Ann's trial is running.

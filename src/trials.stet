@@ -28,7 +28,7 @@ pub fn Trial.lapse(self, now: Now) -> Reason? {
 pub type Settings {
   pub readonly confirmed: Version = Version { number: 0, tree: Frozen.of(Map()) },
   pub readonly trial: Trial? = none,  // It stays here after it lapses, until that's recorded.
-  pub readonly trial_count: Int = 0,
+  trial_count: Int = 0,
 }
   // **References.** Nothing that is or can be live refers to a missing item.
   claim tree.has_every_target(@confirmed.tree.value)
@@ -40,6 +40,8 @@ pub type Settings {
 pub Settings is store.Row
 
 pub fn Settings.new() -> Settings { Settings {} }
+
+pub fn Settings.latest_trial_number(self) -> Int { @trial_count }
 
 pub fn Settings.running_trial(self, now: Now) -> read Trial? {
   if @trial is some(trial) and trial.lapse(now) is none { trial } else { none }
