@@ -34,23 +34,33 @@ pub const store_options: saved_state.Options = saved_state.Options { max_change_
 pub State is saved_state.Stored {
   // This runs after every change, and nothing is saved if a rule is broken.
   fn rules(before: State, after: State, edit tx: saved_state.Tx) {
-    first_event = after.events.get(before.event_count + 1)
+    has_new_event = after.event_count > before.event_count
+    first_event = if has_new_event { after.events.get(before.event_count + 1) } else { none }
     trial = before.settings.trial
 
     is_confirmed = trial is some(kept) and first_event?.action == :confirmed(kept.owner)
     expected = if is_confirmed { trial?.version } else { before.settings.confirmed }
-    tx.guard_rule(
+    kept_confirmed = tx.keeps_rule(
       "the confirmed settings change just when a trial's owner confirms it",
       expected == after.settings.confirmed,
     )
+    proved require kept_confirmed
 
     is_explained = first_event is some(event)
       and event.trial == trial?.version.number
       and event.action is :confirmed(_) | :reverted(_)
-    tx.guard_rule(
+    kept_explained = tx.keeps_rule(
       "a trial can't end without a record of why",
       trial is none or trial == after.settings.trial or is_explained,
     )
+    proved require kept_explained
+
+    is_only_added_to = after.events.all_changes(before.events, (number, old_event, new_event) => {
+      old_event is none or (new_event is none and number <= after.event_count - max_events)
+    })
+
+    kept_history = tx.keeps_rule("an event is never edited, or dropped early", is_only_added_to)
+    proved require kept_history
   }
 }
 

@@ -49,6 +49,18 @@ test "the rules refuse an ending that's unrecorded, or recorded wrongly" {
   })
 }
 
+test "the rules refuse to edit an event, or to drop it early" {
+  expect not is_allowed(state => {
+    state.events.put(1, Event { at: epoch, trial: 1, action: :started("bo", 1m) })
+    1
+  })
+
+  expect not is_allowed(state => {
+    state.events.remove(1)
+    1
+  })
+}
+
 test "a new trial first records the one that has lapsed" {
   var state = State {}
   expect start_at(edit state, 0s) == 1 and start_at(edit state, 1m) == 2
@@ -73,6 +85,12 @@ test "the latest events come oldest first" {
 }
 
 test "a full history drops its oldest event" {
-  events = with_events(max_events + 1).latest_events(max_events + 1)
+  before = with_events(max_events)
+  var after = copy before, tx = saved_state.fake_tx("", epoch)
+  expect start_at(edit after, 0s) == 1
+  events = after.latest_events(max_events + 1)
   expect events.size == max_events and events[0].trial == 2
+
+  saved_state.run_rules(before, after, edit tx)
+  expect tx.broken_rule is none
 }
