@@ -13,7 +13,8 @@ import server/saved_state
 import ./refusal { Refusal }
 import ./schema { Schema }
 import ./schema_file
-import ./state { database, store_options }
+import ./session { Session }
+import ./state { database, save_change, store_options }
 import ./talk
 import ./uptime { Run }
 import ./watchdog
@@ -23,6 +24,17 @@ data Options is cli.Cli {
   schema: cli.File,     // the JSON file that describes the tree of settings
   data: cli.File?,      // the folder that holds the settings and their history (data by default)
 }
+
+// Every change goes through `save_change`, and is asked for by a command or by the watchdog.
+// `attend` is the store's own upkeep.
+claim never uses saved_state.Store except [
+  save_change,
+  saved_state.Database.state,
+  saved_state.Database.watch,
+  saved_state.Database.attend,
+]
+
+claim never uses save_change except [Session.run_command, watchdog.record_lapsed_trials]
 
 // The exit code is 2 for a bad option or schema, 3 if the data is in use, 4 if it's damaged, and 1
 // for any other failure.

@@ -7,7 +7,7 @@ import ./help
 import ./refusal { refusal, Refusal }
 import ./review
 import ./schema { Schema }
-import ./state { database, State }
+import ./state { database, save_change, State }
 import ./tree { Place, Tree }
 import ./trial_commands
 import ./trials { Revision }
@@ -24,6 +24,7 @@ pub type Session {
   reviewed: Revision,
   pub readonly has_quit: Bool = false,
 }
+  claim every method { @operator == old @operator }
   claim every method except [respond, run_line, run_command, diff, recall] {
     @reviewed == old @reviewed
   }
@@ -78,6 +79,11 @@ fn Session.run_line(
 
   claim @reviewed == old @reviewed or @reviewed == state.settings.revision(now)
 
+  // The command that's run is the one that was found in her current mode.
+  claim before Session.run_command(command: run_as) {
+    last commands.find(_, mode) returned found and mode == old @mode and found == run_as
+  }
+
   if @draft.is_empty() { @reviewed = state.settings.revision(now) }
 
   if help.parse_question(line) is some(question) {
@@ -113,9 +119,19 @@ fn Session.run_command(
     @reviewed == old @reviewed
   }
 
-  // What goes on trial is her draft as it stands, along with what she reviewed it against.
-  claim before trial_commands.start(draft: tried, reviewed: revision) {
-    command is :trial and identical(tried, old @draft) and revision == old @reviewed
+  // Only these commands save anything, and each in her own name. What goes on trial is her draft as
+  // it stands, along with what she reviewed it against.
+  claim before save_change(_, request) {
+    match request {
+      :start(proposal) => command is :trial
+        and proposal.operator == old @operator
+        and identical(proposal.draft, old @draft)
+        and proposal.reviewed == old @reviewed
+        and identical(proposal.schema, schema)
+      :confirm(by) => command is :confirm and by == old @operator
+      :revert(by) => command is :revert and by == old @operator
+      :record_lapse => false
+    }
   }
 
   (version, revision) = (state.settings.live(now), state.settings.revision(now))

@@ -80,9 +80,10 @@ pub type Request = start(Proposal) | confirm(by: Str) | revert(by: Str) | record
 // Every change is saved through here. Returns the latest trial's number, once that's on disk.
 pub fn save_change(run: Run, request: Request) -> Int {
   database.change(rules.no_caller(), (state, tx) => {
-    if request is :revert(_) | :record_lapse { tx.allow_when_full() }
-
     // The time is read inside the change, so that waiting for a turn can't make a late one count.
+    claim before State.apply(now: now) { last Run.now returned read_now and read_now == now }
+
+    if request is :revert(_) | :record_lapse { tx.allow_when_full() }
     state.apply(request, run.now(), tx.now)
     state.settings.latest_trial_number()
   })

@@ -7,6 +7,8 @@ import ./uptime { Run }
 const retry_delay = 5s
 
 pub fn record_lapsed_trials(run: Run) {
+  claim before save_change(_, request) { request is :record_lapse }
+
   while not tasks.is_canceled() {
     wait_or_record(run) catch e {
       Log.line("can't record the end of a trial yet: {e}")
