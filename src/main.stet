@@ -36,6 +36,15 @@ claim never uses saved_state.Store except [
 
 claim never uses save_change except [Session.run_command, watchdog.record_lapsed_trials]
 
+// **Signing in.** Only a connection that has signed in can read the store, or cause a change.
+claim never uses saved_state.Store except [
+  talk.serve_operator,
+  watchdog.record_lapsed_trials,
+  saved_state.Database.attend,
+]
+
+claim never uses talk.serve_operator except [talk.handle_connection]
+
 // The exit code is 2 for a bad option or schema, 3 if the data is in use, 4 if it's damaged, and 1
 // for any other failure.
 fn main() {

@@ -495,6 +495,34 @@ test "a new schema leaves the confirmed settings alone, but the next trial has t
   })
 }
 
+test "a stranger learns nothing of the settings, the schema or a trial, and changes nothing" {
+  with_server(() => {
+    start_second_trial()
+    for (line, error) in [
+      ("show", "sign in first"),
+      ("status", "sign in first"),
+      ("?", "sign in first"),
+      ("confirm", "sign in first"),
+      ("revert", "sign in first"),
+      ("login {token_of("ann")} revert"[..], "sign in first"),
+      ("login ann-0123456789abcde", "wrong token"),
+      ("login {token_of("ann")}0"[..], "wrong token"),
+    ] {
+      expect send("stranger", "{line}\nrevert\n") == "{greeting}error: {error}\n"
+      close("stranger")
+    }
+
+    expect visit("show") == trial_settings and later_history() == [started]
+
+    // He gets no notice of the trial's end, though he's connected.
+    expect send("stranger", "") == greeting
+    expect ask("ann", "revert") == "Trial 2 is reverted."
+    expect send("stranger", "") == ""
+    send_sigterm()
+    expect send("stranger", "") == "\nerror: the server is stopping\n"
+  })
+}
+
 // ## Full storage
 // After `use_up_free_space`, the store still has the room that it keeps in reserve. Under
 // `set_disk_fault(:full)` every write fails, even to that.

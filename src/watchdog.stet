@@ -8,6 +8,7 @@ const retry_delay = 5s
 
 pub fn record_lapsed_trials(run: Run) {
   claim before save_change(_, request) { request is :record_lapse }
+  claim never uses network
 
   while not tasks.is_canceled() {
     wait_or_record(run) catch e {
