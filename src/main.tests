@@ -1,10 +1,12 @@
 // These tests run the real main on a simulated network, disk and clock.
+import random
 import tasks
 import server/scenarios {
   checkpoint, close, kill, main_host, move_clock, power_loss, run_command, send_sigterm,
   set_disk_fault, start, wait, write_bytes,
 }
 import ./examples { schema_text }
+import ./model { Command, Item, Model, Operator }
 
 with scenarios
 
@@ -591,6 +593,80 @@ test "a trial ends on time though the disk is full, and that's recorded once the
     set_disk_fault(:ok)
     wait(10s)
     expect later_history() == [started, expired]
+  })
+}
+
+// ## Against a plain model
+
+// Edits and trials are the likeliest, so that drafts often outlive a change to what's live.
+fn random_command(edit rng: random.Rng) -> Command {
+  item = Item.all[rng.below(2)]
+  match rng.below(20) {
+    0..=3 => :set_mtu(item, 1500 + rng.below(2))
+    4..=5 => :set_ssh_interface(item)
+    6..=7 => :delete("interface {item.name}")
+    8 => :delete("system")
+    9..=10 => :diff
+    11 => :discard
+    12 => :recall
+    13..=16 => :trial
+    17..=18 => :confirm
+    else => :revert
+  }
+}
+
+fn start_editing() {
+  for operator in Operator.all {
+    _ = sign_in(operator.name)
+    enter(operator.name, ["configure"])
+  }
+}
+
+// It's given in a nested mode if it takes no place, since that mustn't make any difference.
+fn ask_in_mode(operator: Str, command: Command, mode: Str) -> Text {
+  if command is :set_mtu(_, _) | :set_ssh_interface(_) | :delete(_) {
+    return ask(operator, command.line())
+  }
+
+  enter(operator, ["edit {mode}"])
+  reply = ask(operator, command.line())
+  enter(operator, ["top"])
+  reply
+}
+
+test "two operators get the replies, settings and history of a plain model" (seed: u32) {
+  with_server(() => {
+    var rng = random.new(seed), model = Model()
+    start_editing()
+    for _ in 0..100 {
+      event_count = model.history.size
+      match rng.below(30) {
+        0 => {
+          wait(2m)
+          model.wait_for_deadline()
+        }
+        1 => {
+          power_loss()
+          start([])
+          for operator in Operator.all { close(operator.name) }
+          start_editing()
+          model.restart()
+        }
+        else => {
+          (operator, command) = (Operator.all[rng.below(2)], random_command(edit rng))
+          mode: Str = if rng.below(2) == 0 { "system" } else { "interface a" }
+          expect ask_in_mode(operator.name, command, mode) == model.run(operator, command)
+        }
+      }
+
+      for operator in Operator.all {
+        if model.history.size > event_count { _ = send(operator.name, "") }  // Any notice.
+        expect ask(operator.name, "show") == model.show(operator)
+      }
+    }
+
+    events = ask("ann", "history 200").lines().filter(line => line.starts_with("2027-"))
+    expect events.map(line => Text(line.cut(' ').1 else "")) == model.history
   })
 }
 

@@ -1,0 +1,170 @@
+// A slow, plain console, written from SPEC.md and NOTES.md, for main.tests to compare the server
+// with. It shares no code with the server. Its trees map a place to the line that shows it.
+
+pub type Operator = ann | bo
+pub type Item = a | b
+
+pub type Command =
+  | set_mtu(Item, Int)
+  | set_ssh_interface(Item)
+  | delete(top: Text)
+  | diff
+  | discard
+  | recall
+  | trial
+  | confirm
+  | revert
+
+pub fn Command.line(self) -> Text {
+  match self {
+    :set_mtu(item, mtu) => "set interface {item.name} mtu {mtu}"
+    :set_ssh_interface(item) => "set system ssh interface {item.name}"
+    :delete(top) => "delete {top}"
+    :trial => "trial 2m"
+    :diff | :discard | :recall | :confirm | :revert => "{self}"
+  }
+}
+
+type Lines = Map<Text, Text>
+
+data Edits { deleted: List<Text> = [], written: Lines = Map() }
+data Desk { edits: Edits = Edits {}, needs_review: Bool = false }
+data Trial { owner: Operator, lines: Lines, edits: Edits }
+
+pub type Model {
+  confirmed: Lines = Map(),
+  trial: Trial? = none,
+  trial_count: Int = 0,
+  reverted: Edits? = none,
+  desks: List<Desk> = [Desk {}, Desk {}],
+  pub readonly history: List<Text> = [],
+}
+
+pub fn Model.new() -> Model { Model {} }
+
+fn is_under(place: Str, top: Str) -> Bool { "{place} ".starts_with("{top} ") }
+
+fn Model.live(self) -> Lines { @trial?.lines else @confirmed }
+
+fn Model.drafted(self, operator: Operator) -> Lines {
+  edits = @desks[Int(operator)].edits
+  var lines = @live()
+  lines.retain((place, _) => not edits.deleted.any(top => is_under(place, top)))
+  for place, line in edits.written { lines[place] = line }
+  lines
+}
+
+pub fn Model.show(self, operator: Operator) -> Text {
+  lines = @drafted(operator).values().sorted()
+  if lines.is_empty() { "Nothing is set." } else { lines.join("\n") }
+}
+
+// Returns the reply.
+pub fn Model.run(edit self, operator: Operator, command: Command) -> Text {
+  (live, drafted, at) = (@live(), @drafted(operator), Int(operator))
+  match command {
+    :set_mtu(item, mtu) => {
+      place = "interface {item.name}"
+      @desks[at].edits.written[place] = place
+      @desks[at].edits.written["{place} mtu"] = "{place} mtu {mtu}"
+    }
+    :set_ssh_interface(item) =>
+      @desks[at].edits.written["system ssh interface"] = "system ssh interface {item.name}"
+    :delete(top) => {
+      if not drafted.any((place, _) => is_under(place, top)) {
+        return "error: nothing is set at `{top}`"
+      }
+
+      @desks[at].edits.written.retain((place, _) => not is_under(place, top))
+      if live.any((place, _) => is_under(place, top)) { @desks[at].edits.deleted.push(top) }
+      if @desks[at].edits == (Edits {}) { @desks[at] = Desk {} }
+    }
+    :diff => return @diff(operator)
+    :discard => @desks[at] = Desk {}
+    :recall => {
+      edits = @reverted
+        else return "error: the latest trial wasn't reverted, so there's nothing to recall"
+      if drafted != live {
+        return "error: your draft would be lost, so `discard` it first"
+      }
+
+      @desks[at].edits = edits
+      return @diff(operator)
+    }
+    :trial => return @start_trial(operator)
+    :confirm => {
+      trial = @trial else return "error: no trial is running"
+      if trial.owner != operator {
+        return "error: only {trial.owner.name} can confirm this trial"
+      }
+
+      @confirmed = trial.lines
+      @trial = none
+      @history.push("trial {@trial_count} confirmed by {operator.name}")
+      return "Trial {@trial_count} is confirmed."
+    }
+    :revert => {
+      if @trial is none { return "error: no trial is running" }
+      @revert("{operator.name} asked for that")
+      return "Trial {@trial_count} is reverted."
+    }
+  }
+
+  ""
+}
+
+fn Model.diff(edit self, operator: Operator) -> Text {
+  @desks[Int(operator)].needs_review = false
+  (live, drafted) = (@live(), @drafted(operator))
+  var lines = List<Text>()
+  for place in Set.of(live.keys() + drafted.keys()).keys().sorted() {
+    if live.get(place) == drafted.get(place) { continue }
+    if live.get(place) is some(line) { lines.push("- {line}") }
+    if drafted.get(place) is some(line) { lines.push("+ {line}") }
+  }
+
+  if lines.is_empty() { "The draft changes nothing." } else { lines.join("\n") }
+}
+
+fn Model.start_trial(edit self, owner: Operator) -> Text {
+  (desk, lines) = (@desks[Int(owner)], @drafted(owner))
+  if @trial is not none {
+    return "error: trial {@trial_count} has to be confirmed or reverted first"
+  }
+
+  if desk.needs_review {
+    return "error: the live settings changed under your draft, so review `diff` first"
+  }
+
+  if lines == @confirmed { return "error: the draft changes nothing" }
+  if lines.get("system ssh interface")?.strip_prefix("system ssh ") is some(item)
+      and not lines.has(item) {
+    return "error: the draft can't go live:\n  `system ssh interface` refers to `{item}`, which doesn't exist"
+  }
+
+  @trial = Trial { owner, lines, edits: desk.edits }
+  @trial_count += 1
+  @reverted = none
+  @desks[Int(owner)] = Desk {}
+  @ask_for_reviews()
+  @history.push("trial {@trial_count} started by {owner.name}, for 2m0s")
+  "Trial {@trial_count} is live. It will be reverted unless you confirm it within 2m0s."
+}
+
+fn Model.revert(edit self, why: Str) {
+  trial = @trial.take() else return
+  @reverted = trial.edits
+  @ask_for_reviews()
+  @history.push("trial {@trial_count} reverted: {why}")
+}
+
+fn Model.ask_for_reviews(edit self) {
+  for edit desk in @desks { desk.needs_review = desk.edits != (Edits {}) }
+}
+
+pub fn Model.wait_for_deadline(edit self) { @revert("it wasn't confirmed in time") }
+
+pub fn Model.restart(edit self) {
+  @revert("the server restarted before it was confirmed")
+  @desks = [Desk {}, Desk {}]
+}
