@@ -1,5 +1,6 @@
 // One operator's session, and what each command does to it. Every line of a reply ends in a
 // newline, and none begins with `[`, which marks the prompt.
+import server/saved_state
 import ./commands { Command, Mode }
 import ./draft { Draft }
 import ./editing
@@ -57,6 +58,13 @@ pub fn Session.prompt(self) -> Text {
 }
 
 pub fn Session.respond(edit self, schema: Schema, run: Run, line: [u8]) -> Text {
+  // A review is of the settings that were read for this line, and it's the reply that she gets.
+  claim if @reviewed != old @reviewed and not (old @draft).is_empty() {
+    any saved_state.Database<State>.state(_) returned read_state {
+      any Run.now(_) returned now { @is_review(result, read_state.value, now) }
+    }
+  }
+
   state = database.state()
   @run_line(schema, run, state.value, run.now(), line) catch Refusal(refused) {
     "error: {refused.message}\n"
