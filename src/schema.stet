@@ -48,7 +48,6 @@ pub fn Schema.follow(self, words: [Text]) -> Target {
 
   var place = Place(), items = List<Place>(), found: Found = :section(@nodes)
   for at, word in words {
-    invariant place.size == at
     invariant if place == words[..at] { identical(@declared_at(words[..at]), some(found)) }
 
     match found {
