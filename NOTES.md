@@ -5,6 +5,9 @@
   keeps them and shows them, and changes nothing else on its machine.
 - **Does a trial go on through a restart?** The spec could mean that it keeps its deadline. Here a
   restart ends it at once, since restarting is what someone does to a machine that's been cut off.
+- **Does she have to run `diff` before every trial?** The spec says that she reviews the differences,
+  but not that it's enforced. Here it's required only if the live settings changed under her draft,
+  and her own later edits don't call for another.
 - **Who may connect?** The spec doesn't say. Here each operator signs in with a token, so that the
   history can name her. The connection isn't encrypted.
 
