@@ -148,6 +148,15 @@ test "a question is answered from the draft, and runs nothing" {
   })
 }
 
+test "a question that follows an escaped backslash runs nothing" {
+  with_server(() => {
+    _ = sign_in("ann")
+    enter("ann", ["configure", "set system hostname gate"])
+    expect ask("ann", `set system hostname lab\\?`) == "VALUE  text of up to 1000 bytes"
+    expect ask("ann", "show") == "system hostname gate"
+  })
+}
+
 test "check lists a draft's problems until they're mended" {
   with_server(() => {
     _ = sign_in("ann")
