@@ -6,6 +6,29 @@ expect parse_question("set int ? ") == Question { words: ["set", "int"] }
 expect parse_question("set int?") == Question { words: ["set"], partial: "int" }
 expect parse_question(each("show", `set d "why?"`, `set d why\?`)) is none
 
+// A way to type part of a word, and what it stands for.
+table Piece     | typed: Str | meant: Str {
+  letter        | `a`        | `a`
+  backslash     | `\\`       | `\`
+  space         | `\ `       | ` `
+  mark          | `\?`       | `?`
+  quote         | `\'`       | `'`
+  single_quoted | `'\ ?'`    | `\ ?`
+  double_quoted | `"? \\"`   | `? \`
+  c_quoted      | `$'\'?'`   | `'?`
+  empty         | `''`       | ""
+}
+
+test "however a word is quoted, a line is a question just when it ends in a bare ?" (
+  pieces: List<Piece>,
+) {
+  (typed, meant) =
+    (pieces.map(piece => piece.typed).join(""), pieces.map(piece => piece.meant).join(""))
+  expect parse_question("set {typed}") is none
+  expect parse_question("set {typed}?") == Question { words: ["set"], partial: meant }
+  expect parse_question("set {typed}a ?") == Question { words: ["set", "{meant}a"] }
+}
+
 fn ask(line: Str, mode: Mode = :editing([])) -> Text {
   shown = tree_with(["interface eth1 mtu 1500", "interface eth0", "interface lo", "route eth9"])
   answer(parse_question(line) else panic("not a question"), mode, example_schema(), shown)
