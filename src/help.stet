@@ -12,12 +12,14 @@ pub data Question { words: List<Text>, partial: Text = "" }
 
 // Returns none if the line isn't a question. A `?` that's quoted or escaped doesn't make one.
 pub fn parse_question(line: [u8]) -> Question? {
-  before = try line.trim_end().strip_suffix("?")
-  if before.ends_with("\\") { return none }
-  var words = commands.split(before)
-  if before.trim_end().size < before.size { return Question { words } }
-  partial = words.pop() else ""
-  Question { words, partial }
+  typed = line.trim_end()
+  before = try typed.strip_suffix("?")
+  var words = commands.split(typed)
+
+  // If the line is unfinished without its `?`, then a backslash was escaping that.
+  _ = commands.split(before) catch _ { return none }
+  last = words.pop() else panic("the ? is in a word")
+  Question { words, partial: last.trim_suffix("?") }
 }
 
 pub fn list_commands(mode: Mode, partial: Str = "") -> Text {
