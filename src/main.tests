@@ -49,9 +49,11 @@ fn enter(connection: Str, lines: [Str]) {
 }
 
 // Opens a new connection that has the operator's name, and returns what she's told.
-fn sign_in(operator: Str) -> Text {
-  expect send(operator, "") == greeting
-  welcome = ask(operator, "login {token_of(operator)}")
+fn sign_in(operator: Str) -> Text { sign_in_on(operator, operator) }
+
+fn sign_in_on(connection: Str, operator: Str) -> Text {
+  expect send(connection, "") == greeting
+  welcome = ask(connection, "login {token_of(operator)}")
   expect welcome.starts_with("Signed in as {operator}.")
   welcome
 }
@@ -267,6 +269,23 @@ test "a trial's owner can confirm it from a new connection, and then it outlasts
     wait(2m)
     expect visit("show") == trial_settings
     expect later_history() == ["trial 2 started by ann, for 1m0s", "trial 2 confirmed by ann"]
+  })
+}
+
+test "a confirm that was held up until its trial had ended doesn't keep her next one" {
+  with_server(() => {
+    start_second_trial()
+    expect send("ann", "confirm") == ""  // The trial cuts her off before the newline gets through.
+    wait(1m)
+
+    _ = sign_in_on("ann again", "ann")
+    enter("ann again", ["configure", "set system hostname untested"])
+    expect ask("ann again", "trial 1m").starts_with("Trial 3 is live.")
+
+    _ = send("ann", "")
+    expect ask("ann", "") == "error: trial 3 began on another connection, so check `status` first"
+    wait(1m)
+    expect visit("show") == confirmed_settings
   })
 }
 
