@@ -6,7 +6,7 @@ import server/scenarios {
   set_disk_fault, start, wait, write_bytes,
 }
 import ./examples { schema_text }
-import ./model { Command, Item, Model, Operator }
+import ./model { Command, Item, Model, Seat }
 
 with scenarios
 
@@ -643,30 +643,34 @@ fn random_command(edit rng: random.Rng) -> Command {
   }
 }
 
+fn random_seat(edit rng: random.Rng) -> Seat { Seat.all[rng.below(Seat.all.size)] }
+
 fn start_editing() {
-  for operator in Operator.all {
-    _ = sign_in(operator.name)
-    enter(operator.name, ["configure"])
+  for seat in Seat.all {
+    _ = sign_in_on(seat.name, seat.operator)
+    enter(seat.name, ["configure"])
   }
 }
 
 // It's given in a nested mode if it takes no place, since that mustn't make any difference.
-fn ask_in_mode(operator: Str, command: Command, mode: Str) -> Text {
+fn ask_in_mode(connection: Str, command: Command, mode: Str) -> Text {
   if command is :set_mtu(_, _) | :set_ssh_interface(_) | :delete(_) {
-    return ask(operator, command.line())
+    return ask(connection, command.line())
   }
 
-  enter(operator, ["edit {mode}"])
-  reply = ask(operator, command.line())
-  enter(operator, ["top"])
+  enter(connection, ["edit {mode}"])
+  reply = ask(connection, command.line())
+  enter(connection, ["top"])
   reply
 }
 
-test "two operators get the replies, settings and history of a plain model" (seed: u32) {
+test "two operators on three connections get the replies, settings and history of a plain model" (
+  seed: u32,
+) {
   with_server(() => {
     var rng = random.new(seed), model = Model()
     start_editing()
-    for _ in 0..100 {
+    for _ in 0..150 {
       event_count = model.history.size
       match rng.below(30) {
         0 => {
@@ -676,24 +680,28 @@ test "two operators get the replies, settings and history of a plain model" (see
         1 => {
           power_loss()
           start([])
-          for operator in Operator.all { close(operator.name) }
+          for seat in Seat.all { close(seat.name) }
           start_editing()
           model.restart()
         }
+        2..=3 => {
+          seat = random_seat(edit rng)
+          expect ask(seat.name, "status").starts_with(model.status(seat))
+        }
         else => {
-          (operator, command) = (Operator.all[rng.below(2)], random_command(edit rng))
+          (seat, command) = (random_seat(edit rng), random_command(edit rng))
           mode: Str = if rng.below(2) == 0 { "system" } else { "interface a" }
-          expect ask_in_mode(operator.name, command, mode) == model.run(operator, command)
+          expect ask_in_mode(seat.name, command, mode) == model.run(seat, command)
         }
       }
 
-      for operator in Operator.all {
-        if model.history.size > event_count { _ = send(operator.name, "") }  // Any notice.
-        expect ask(operator.name, "show") == model.show(operator)
+      for seat in Seat.all {
+        if model.history.size > event_count { _ = send(seat.name, "") }  // Any notice.
+        expect ask(seat.name, "show") == model.show(seat)
       }
     }
 
-    events = ask("ann", "history 200").lines().filter(line => line.starts_with("2027-"))
+    events = ask("ann", "history 300").lines().filter(line => line.starts_with("2027-"))
     expect events.map(line => Text(line.cut(' ').1 else "")) == model.history
   })
 }

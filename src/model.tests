@@ -1,7 +1,13 @@
 // A slow, plain console, written from SPEC.md and NOTES.md, for main.tests to compare the server
 // with. It shares no code with the server. Its trees map a place to the line that shows it.
 
-pub type Operator = ann | bo
+// A connection, and who has signed in on it.
+pub table Seat | operator: Str {
+  ann          | "ann"
+  ann_again    | "ann"
+  bo           | "bo"
+}
+
 pub type Item = a | b
 
 pub type Command =
@@ -29,14 +35,14 @@ type Lines = Map<Text, Text>
 
 data Edits { deleted: List<Text> = [], written: Lines = Map() }
 data Desk { edits: Edits = Edits {}, needs_review: Bool = false }
-data Trial { owner: Operator, lines: Lines, edits: Edits }
+data Trial { owner: Text, lines: Lines, edits: Edits, known_to: Set<Seat> }
 
 pub type Model {
   confirmed: Lines = Map(),
   trial: Trial? = none,
   trial_count: Int = 0,
   reverted: Edits? = none,
-  desks: List<Desk> = [Desk {}, Desk {}],
+  desks: List<Desk> = Seat.all.map(_ => Desk {}),
   pub readonly history: List<Text> = [],
 }
 
@@ -46,22 +52,29 @@ fn is_under(place: Str, top: Str) -> Bool { "{place} ".starts_with("{top} ") }
 
 fn Model.live(self) -> Lines { @trial?.lines else @confirmed }
 
-fn Model.drafted(self, operator: Operator) -> Lines {
-  edits = @desks[Int(operator)].edits
+fn Model.drafted(self, seat: Seat) -> Lines {
+  edits = @desks[Int(seat)].edits
   var lines = @live()
   lines.retain((place, _) => not edits.deleted.any(top => is_under(place, top)))
   for place, line in edits.written { lines[place] = line }
   lines
 }
 
-pub fn Model.show(self, operator: Operator) -> Text {
-  lines = @drafted(operator).values().sorted()
+pub fn Model.show(self, seat: Seat) -> Text {
+  lines = @drafted(seat).values().sorted()
   if lines.is_empty() { "Nothing is set." } else { lines.join("\n") }
 }
 
+// Returns how the reply to `status` begins.
+pub fn Model.status(edit self, seat: Seat) -> Text {
+  edit trial = @trial else return "No trial is running."
+  trial.known_to.add(seat)
+  "Trial {@trial_count} is live, and {trial.owner} has "
+}
+
 // Returns the reply.
-pub fn Model.run(edit self, operator: Operator, command: Command) -> Text {
-  (live, drafted, at) = (@live(), @drafted(operator), Int(operator))
+pub fn Model.run(edit self, seat: Seat, command: Command) -> Text {
+  (live, drafted, at) = (@live(), @drafted(seat), Int(seat))
   match command {
     :set_mtu(item, mtu) => {
       place = "interface {item.name}"
@@ -79,7 +92,7 @@ pub fn Model.run(edit self, operator: Operator, command: Command) -> Text {
       if live.any((place, _) => is_under(place, top)) { @desks[at].edits.deleted.push(top) }
       if @desks[at].edits == (Edits {}) { @desks[at] = Desk {} }
     }
-    :diff => return @diff(operator)
+    :diff => return @diff(seat)
     :discard => @desks[at] = Desk {}
     :recall => {
       edits = @reverted
@@ -89,23 +102,25 @@ pub fn Model.run(edit self, operator: Operator, command: Command) -> Text {
       }
 
       @desks[at].edits = edits
-      return @diff(operator)
+      return @diff(seat)
     }
-    :trial => return @start_trial(operator)
+    :trial => return @start_trial(seat)
     :confirm => {
       trial = @trial else return "error: no trial is running"
-      if trial.owner != operator {
-        return "error: only {trial.owner.name} can confirm this trial"
+      if trial.owner != seat.operator { return "error: only {trial.owner} can confirm this trial" }
+
+      if not trial.known_to.has(seat) {
+        return "error: trial {@trial_count} began on another connection, so check `status` first"
       }
 
       @confirmed = trial.lines
       @trial = none
-      @history.push("trial {@trial_count} confirmed by {operator.name}")
+      @history.push("trial {@trial_count} confirmed by {seat.operator}")
       return "Trial {@trial_count} is confirmed."
     }
     :revert => {
       if @trial is none { return "error: no trial is running" }
-      @revert("{operator.name} asked for that")
+      @revert("{seat.operator} asked for that")
       return "Trial {@trial_count} is reverted."
     }
   }
@@ -113,9 +128,9 @@ pub fn Model.run(edit self, operator: Operator, command: Command) -> Text {
   ""
 }
 
-fn Model.diff(edit self, operator: Operator) -> Text {
-  @desks[Int(operator)].needs_review = false
-  (live, drafted) = (@live(), @drafted(operator))
+fn Model.diff(edit self, seat: Seat) -> Text {
+  @desks[Int(seat)].needs_review = false
+  (live, drafted) = (@live(), @drafted(seat))
   var lines = List<Text>()
   for place in Set.of(live.keys() + drafted.keys()).keys().sorted() {
     if live.get(place) == drafted.get(place) { continue }
@@ -126,8 +141,8 @@ fn Model.diff(edit self, operator: Operator) -> Text {
   if lines.is_empty() { "The draft changes nothing." } else { lines.join("\n") }
 }
 
-fn Model.start_trial(edit self, owner: Operator) -> Text {
-  (desk, lines) = (@desks[Int(owner)], @drafted(owner))
+fn Model.start_trial(edit self, seat: Seat) -> Text {
+  (desk, lines) = (@desks[Int(seat)], @drafted(seat))
   if @trial is not none {
     return "error: trial {@trial_count} has to be confirmed or reverted first"
   }
@@ -142,12 +157,12 @@ fn Model.start_trial(edit self, owner: Operator) -> Text {
     return "error: the draft can't go live:\n  `system ssh interface` refers to `{item}`, which doesn't exist"
   }
 
-  @trial = Trial { owner, lines, edits: desk.edits }
+  @trial = Trial { owner: seat.operator, lines, edits: desk.edits, known_to: Set.of([seat]) }
   @trial_count += 1
   @reverted = none
-  @desks[Int(owner)] = Desk {}
+  @desks[Int(seat)] = Desk {}
   @ask_for_reviews()
-  @history.push("trial {@trial_count} started by {owner.name}, for 2m0s")
+  @history.push("trial {@trial_count} started by {seat.operator}, for 2m0s")
   "Trial {@trial_count} is live. It will be reverted unless you confirm it within 2m0s."
 }
 
@@ -166,5 +181,5 @@ pub fn Model.wait_for_deadline(edit self) { @revert("it wasn't confirmed in time
 
 pub fn Model.restart(edit self) {
   @revert("the server restarted before it was confirmed")
-  @desks = [Desk {}, Desk {}]
+  @desks = Seat.all.map(_ => Desk {})
 }
