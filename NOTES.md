@@ -36,6 +36,9 @@
 - On a full disk `confirm` is refused, but `revert` uses the store's reserve of about 1 MB. If the
   confirmed settings don't fit in that, or no write works, `revert` says that nothing has changed,
   and the trial runs until its deadline or a restart.
+- A `confirm` is for the trial that its connection last started, or was shown by `status` or on
+  signing in. So one that's held up can't keep a later trial, and a connection that was already open
+  needs `status` before it can confirm a trial from another. `revert` ends whichever is running.
 - A `confirm` counts from when its turn to be saved comes. If saving it runs past the deadline,
   others may briefly see the older settings.
 - Any operator can `recall` a reverted trial, until the next one starts.

@@ -23,6 +23,9 @@ pub type Session {
   draft: Draft = Draft(),
   // What was live when she began the draft, or last saw its differences.
   reviewed: Revision,
+  // The trial that her `confirm` means: the latest as of when she signed in, started one or asked
+  // for `status`. A notice doesn't count, since it can cross with a line that she has already sent.
+  known_trial: Int,
   pub readonly has_quit: Bool = false,
 }
   claim every method { @operator == old @operator }
@@ -30,15 +33,23 @@ pub type Session {
     @reviewed == old @reviewed
   }
 
+  claim every method except [respond, run_line, run_command, start_trial] {
+    @known_trial == old @known_trial
+  }
+
 // Returns the session and its first words. They say what became of the latest trial, since she may
 // be coming back after it cut her off.
 pub fn begin(operator: Str, run: Run) -> (Session, Text) {
   (state, now) = (database.state(), run.now())
   welcome = "Signed in as {operator}. Type `help` for the commands.\n"
-  (
-    Session { operator, events_seen: state.event_count, reviewed: state.settings.revision(now) },
-    welcome + trial_commands.status(state.value, now),
-  )
+  session = Session {
+    operator,
+    events_seen: state.event_count,
+    reviewed: state.settings.revision(now),
+    known_trial: state.settings.latest_trial_number(),
+  }
+
+  (session, welcome + trial_commands.status(state.value, now))
 }
 
 // Returns a line for each event since the last call, apart from what she did herself.
@@ -127,6 +138,8 @@ fn Session.run_command(
     @reviewed == old @reviewed
   }
 
+  claim command is :trial | :status or @known_trial == old @known_trial
+
   // Only these commands save anything, and each in her own name. What goes on trial is her draft as
   // it stands, along with what she reviewed it against.
   claim before save_change(_, request) {
@@ -136,7 +149,8 @@ fn Session.run_command(
         and identical(proposal.draft, old @draft)
         and proposal.reviewed == old @reviewed
         and identical(proposal.schema, schema)
-      :confirm(by) => command is :confirm and by == old @operator
+      :confirm(by, trial) =>
+        command is :confirm and by == old @operator and trial == old @known_trial
       :revert(by) => command is :revert and by == old @operator
       :record_lapse => false
     }
@@ -162,10 +176,13 @@ fn Session.run_command(
     }
     :discard => @draft = Draft()
     :trial => return @start_trial(schema, run, operands)
-    :confirm => return trial_commands.confirm(run, @operator)
+    :confirm => return trial_commands.confirm(run, @operator, @known_trial)
     :revert => return trial_commands.revert(run, @operator)
     :recall => return @recall(live, revision, state.reverted_draft(now))
-    :status => return trial_commands.status(state, now)
+    :status => {
+      @known_trial = state.settings.latest_trial_number()
+      return trial_commands.status(state, now)
+    }
     :help => return help.list_commands(@mode) + help.hint
     :history => return list_history(operands)
     :quit => return @quit(live)
@@ -191,7 +208,8 @@ fn Session.diff(edit self, live: Tree, revision: Revision) -> Text {
 
 fn Session.start_trial(edit self, schema: Schema, run: Run, operands: [Text]) -> Text {
   [length] = operands else fail wrong_usage(:trial)
-  reply = trial_commands.start(schema, run, @operator, @draft, @reviewed, length)
+  (number, reply) = trial_commands.start(schema, run, @operator, @draft, @reviewed, length)
+  @known_trial = number
   @draft = Draft()
   reply
 }

@@ -75,7 +75,7 @@ pub data Proposal {
   length: Duration,
 }
 
-pub type Request = start(Proposal) | confirm(by: Str) | revert(by: Str) | record_lapse
+pub type Request = start(Proposal) | confirm(by: Str, trial: Int) | revert(by: Str) | record_lapse
 
 // Every change is saved through here. Returns the latest trial's number, once that's on disk.
 pub fn save_change(run: Run, request: Request) -> Int {
@@ -97,13 +97,16 @@ fn State.apply(edit self, request: Request, now: Now, at: Moment) {
   spec is_left_alone = earlier.trial is none or (was_running and request is :record_lapse)
   claim @settings.follows(earlier)
 
-  // **Confirming.** It works exactly for her own trial, in time, and nothing else changes the
-  // confirmed settings.
-  claim if request is :confirm(operator) {
-    succeeds == (was_running and earlier.trial?.owner == operator)
+  // **Confirming.** It works exactly for the trial that she means, if that's her own and in time.
+  // Nothing else changes the confirmed settings.
+  claim if request is :confirm(operator, number) {
+    succeeds
+      == (was_running
+        and earlier.trial?.owner == operator
+        and earlier.trial?.version.number == number)
   }
 
-  claim if succeeds and request is :confirm(_) {
+  claim if succeeds and request is :confirm(_, _) {
     identical(some(@settings.confirmed), earlier.trial?.version)
   } else {
     identical(@settings.confirmed, earlier.confirmed)
@@ -150,7 +153,7 @@ fn State.apply(edit self, request: Request, now: Now, at: Moment) {
   @revert_if_lapsed(now, at)
   match request {
     :start(proposal) => @start_trial(proposal, now, at)
-    :confirm(operator) => @confirm_trial(operator, now, at)
+    :confirm(operator, number) => @confirm_trial(operator, number, now, at)
     :revert(operator) => @revert_trial(:requested(operator), at)
     :record_lapse => {}
   }
@@ -167,8 +170,8 @@ fn State.start_trial(edit self, proposal: Proposal, now: Now, at: Moment) {
   @record(Event { at, trial, action: :started(operator, length) })
 }
 
-fn State.confirm_trial(edit self, operator: Str, now: Now, at: Moment) {
-  trial = @settings.confirm(operator, now)
+fn State.confirm_trial(edit self, operator: Str, number: Int, now: Now, at: Moment) {
+  trial = @settings.confirm(operator, number, now)
   @unconfirmed_draft = none
   @record(Event { at, trial, action: :confirmed(operator) })
 }
@@ -220,7 +223,7 @@ spec fn is_trial_of(trial: Trial, proposal: Proposal, confirmed: Tree, now: Now)
 
 spec fn is_true_ending(event: Event, trial: Trial, request: Request, now: Now) -> Bool {
   event.trial == trial.version.number and match event.action {
-    :confirmed(by) => request is :confirm(operator) and operator == by and is_in_time(trial, now)
+    :confirmed(by) => request is :confirm(operator, _) and operator == by and is_in_time(trial, now)
     :reverted(:requested(by)) =>
       request is :revert(operator) and operator == by and is_in_time(trial, now)
     :reverted(:expired) => trial.run_id == now.run_id and now.uptime >= trial.ends

@@ -29,7 +29,7 @@ fn is_allowed(make_edit: fn(edit State) -> Int fails Refusal) -> Bool {
 }
 
 test "the rules allow each way in which a trial ends" {
-  expect is_allowed(state => apply_at(edit state, :confirm("ann"), 1s))
+  expect is_allowed(state => apply_at(edit state, :confirm("ann", 1), 1s))
   expect is_allowed(state => apply_at(edit state, :revert("bo"), 1s))
   expect is_allowed(state => apply_at(edit state, :record_lapse, 1m))
   expect is_allowed(state => start_at(edit state, 1m))
@@ -37,10 +37,10 @@ test "the rules allow each way in which a trial ends" {
 
 test "the rules refuse an ending that's unrecorded, or recorded wrongly" {
   expect not is_allowed(state => state.settings.revert())
-  expect not is_allowed(state => state.settings.confirm("ann", at(1s)))
+  expect not is_allowed(state => state.settings.confirm("ann", 1, at(1s)))
   expect not is_allowed(state => {
     state.record(Event { at: epoch, trial: 1, action: :reverted(:expired) })
-    state.settings.confirm("ann", at(1s))
+    state.settings.confirm("ann", 1, at(1s))
   })
 
   expect not is_allowed(state => {

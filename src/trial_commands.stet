@@ -9,6 +9,7 @@ import ./tree
 import ./trials { Revision }
 import ./uptime { Now, Run }
 
+// Returns the trial's number, and the reply.
 pub fn start(
   schema: Schema,
   run: Run,
@@ -16,19 +17,20 @@ pub fn start(
   draft: Draft,
   reviewed: Revision,
   length_word: Str,
-) -> Text {
+) -> (Int, Text) {
   length = time.parse_duration(length_word) else fail bad_length()
   if length <= 0s { fail bad_length() }
   number = save(run, :start(Proposal { schema, draft, reviewed, operator, length }))
-  "Trial {number} is live. It will be reverted unless you confirm it within {time.format_duration(length)}.\n"
+  limit = time.format_duration(length)
+  (number, "Trial {number} is live. It will be reverted unless you confirm it within {limit}.\n")
 }
 
 fn bad_length() -> Refusal {
   refusal("a trial needs a length of time, such as 90s, 5m or 1h30m")
 }
 
-pub fn confirm(run: Run, operator: Str) -> Text {
-  number = save(run, :confirm(operator))
+pub fn confirm(run: Run, operator: Str, trial: Int) -> Text {
+  number = save(run, :confirm(operator, trial))
   "Trial {number} is confirmed.\n"
 }
 

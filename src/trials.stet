@@ -106,12 +106,13 @@ pub fn Settings.start(
   @trial_count
 }
 
-// Only its owner can confirm a trial, or a `confirm` that came too late for one could keep
-// someone else's. Returns the trial's number.
-pub fn Settings.confirm(edit self, operator: Str, now: Now) -> Int {
+// `number` is the trial that she means, so that a `confirm` that came too late for one can't keep
+// the next. Returns that number.
+pub fn Settings.confirm(edit self, operator: Str, number: Int, now: Now) -> Int {
   // **Confirming.** It works exactly for her own trial, in time, and keeps just what was live.
   claim succeeds
     == (old @trial is some(trial)
+      and trial.version.number == number
       and trial.owner == operator
       and trial.run_id == now.run_id
       and now.uptime < trial.ends)
@@ -123,6 +124,12 @@ pub fn Settings.confirm(edit self, operator: Str, now: Now) -> Int {
 
   trial = @running_trial(now) else fail refusal("no trial is running")
   if trial.owner != operator { fail refusal("only {trial.owner} can confirm this trial") }
+  if trial.version.number != number {
+    fail refusal(
+      "trial {trial.version.number} began on another connection, so check `status` first"
+    )
+  }
+
   @confirmed = trial.version
   @trial = none
   @confirmed.number

@@ -9,7 +9,7 @@ const first_lines: [Str] = ["interface eth0", "system ssh interface eth0"]
 fn confirmed_once() -> Settings {
   var settings = Settings()
   expect settings.start(example_schema(), draft_with(first_lines), "ann", 10s, at(0s)) == 1
-  expect settings.confirm("ann", at(1s)) == 1
+  expect settings.confirm("ann", 1, at(1s)) == 1
   settings
 }
 
@@ -30,13 +30,14 @@ test "a trial is live until its deadline, and only in the run that began it" {
 
 test "only its owner confirms a trial, and only in time" {
   var settings = on_trial()
-  expect settings.confirm("bo", at(101s)) fails Refusal {
+  expect settings.confirm("bo", 2, at(101s)) fails Refusal {
     message: "only ann can confirm this trial",
   }
 
-  expect settings.confirm("ann", at(160s)) fails Refusal { message: "no trial is running" }
-  expect settings.confirm("ann", at(101s, "second")) fails Refusal { .. }
-  expect settings.confirm("ann", at(160s - 1us)) == 2
+  expect settings.confirm("ann", 2, at(160s)) fails Refusal { message: "no trial is running" }
+  expect settings.confirm("ann", 2, at(101s, "second")) fails Refusal { .. }
+  expect settings.confirm("ann", each(1, 3), at(101s)) fails Refusal { .. }
+  expect settings.confirm("ann", 2, at(160s - 1us)) == 2
   expect settings.live(at(1h, "second")).tree.size == 3
 }
 
