@@ -553,6 +553,24 @@ test "a stranger learns nothing of the settings, the schema or a trial, and chan
   })
 }
 
+// ## Large trees
+
+// Ann drafts this many interfaces, each with the longest description.
+fn draft_long_texts(count: Size, letter: Str) {
+  text = letter.repeat(1_000)
+  lines = List.filled_by(count, number => "set interface {number} description {text}\n")
+  expect send("ann", lines.join("")) == "[edit] ".repeat(count)
+}
+
+test "signing in during a large trial doesn't send its differences" {
+  with_server(() => {
+    prepare_draft()
+    draft_long_texts(100, "a")
+    expect ask("ann", "trial 1m").starts_with("Trial 2 is live.")
+    expect sign_in("bo").size < 300
+  })
+}
+
 // ## Full storage
 // After `use_up_free_space`, the store still has the room that it keeps in reserve. Under
 // `set_disk_fault(:full)` every write fails, even to that.
