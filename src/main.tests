@@ -571,6 +571,31 @@ test "signing in during a large trial doesn't send its differences" {
   })
 }
 
+test "whatever the trees hold, it takes under 1 KB to sign in, hear of a trial and end it" (
+  confirmed_count: u8,
+  tried_count: u8,
+) {
+  with_server(() => {
+    prepare_draft()
+    draft_long_texts(confirmed_count, "a")
+    expect ask("ann", "trial 1m").starts_with("Trial 2 is live.")
+    expect ask("ann", "confirm") == "Trial 2 is confirmed."
+
+    var received = sign_in("bo")
+    enter("ann", ["set system hostname tried"])
+    draft_long_texts(tried_count, "b")
+    expect ask("ann", "trial 1m").starts_with("Trial 3 is live.")
+    close("ann")
+
+    (command, answer) =
+      each(("confirm", "Trial 3 is confirmed."), ("revert", "Trial 3 is reverted."))
+    received += sign_in("ann")
+    expect ask("ann", command) == answer
+    received += send("bo", "") + sign_in_on("afterward", "bo")
+    expect received.size < 1_000
+  })
+}
+
 // ## Full storage
 // After `use_up_free_space`, the store still has the room that it keeps in reserve. Under
 // `set_disk_fault(:full)` every write fails, even to that.
