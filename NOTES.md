@@ -42,6 +42,7 @@
 - A `confirm` counts from when its turn to be saved comes. If saving it runs past the deadline,
   others may briefly see the older settings.
 - Any operator can `recall` a reverted trial, until the next one starts.
+- Signing in says whose trial is running and for how long, and leaves its differences to `status`.
 - An operator gets no notice of what she did herself, even on another connection.
 - Restarting with a different schema doesn't change the confirmed settings. What no longer fits has
   to be set again, or deleted by its full name, before the next trial.

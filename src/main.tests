@@ -449,7 +449,9 @@ test "an operator who is cut off gets the confirmed settings back on time, whate
 test "operators are told what happens to a trial, at once or when they come back" {
   with_server(() => {
     start_second_trial()
-    expect sign_in("bo").contains("\nTrial 2 is live, and ann has 1m0s left to confirm it:\n")
+    expect sign_in("bo").ends_with(
+      "\nTrial 2 is live, and ann has 1m0s left to confirm it. `status` lists what it changes."
+    )
     expect send("bo", "hist") == ""  // He has typed half of a line.
 
     wait(1m)

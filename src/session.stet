@@ -49,7 +49,7 @@ pub fn begin(operator: Str, run: Run) -> (Session, Text) {
     known_trial: state.settings.latest_trial_number(),
   }
 
-  (session, welcome + trial_commands.status(state.value, now))
+  (session, welcome + trial_commands.brief_status(state.value, now))
 }
 
 // Returns a line for each event since the last call, apart from what she did herself.

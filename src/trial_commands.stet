@@ -6,7 +6,7 @@ import ./refusal { refusal, Refusal }
 import ./schema { Schema }
 import ./state { save_change, Proposal, Request, State }
 import ./tree
-import ./trials { Revision }
+import ./trials { Revision, Trial }
 import ./uptime { Now, Run }
 
 // Returns the trial's number, and the reply.
@@ -51,12 +51,23 @@ fn save(run: Run, request: Request) -> Int {
 }
 
 pub fn status(state: State, now: Now) -> Text {
-  trial = state.settings.running_trial(now) else {
-    latest = state.latest_events(1).map(event => "Latest: {event.line()}\n").join("")
-    return "No trial is running.\n{latest}"
-  }
-
-  left = time.format_duration((trial.ends - now.uptime).round_up(1s))
-  "Trial {trial.version.number} is live, and {trial.owner} has {left} left to confirm it:\n"
+  trial = state.settings.running_trial(now) else return no_trial(state)
+  "{time_left(trial, now)}:\n"
     + tree.differences(state.settings.confirmed.tree.value, trial.version.tree.value)
+}
+
+// This is short whatever the trial changes, since it comes before she can confirm or revert.
+pub fn brief_status(state: State, now: Now) -> Text {
+  trial = state.settings.running_trial(now) else return no_trial(state)
+  "{time_left(trial, now)}. `status` lists what it changes.\n"
+}
+
+fn no_trial(state: State) -> Text {
+  latest = state.latest_events(1).map(event => "Latest: {event.line()}\n").join("")
+  "No trial is running.\n{latest}"
+}
+
+fn time_left(trial: Trial, now: Now) -> Text {
+  left = time.format_duration((trial.ends - now.uptime).round_up(1s))
+  "Trial {trial.version.number} is live, and {trial.owner} has {left} left to confirm it"
 }
