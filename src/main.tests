@@ -631,6 +631,30 @@ test "with no free space an expiry or a restart is still recorded at once" {
   })
 }
 
+test "with no free space a trial's end is saved, though the trees are larger than the reserve" {
+  with_server(() => {
+    prepare_draft()
+    draft_long_texts(2_000, "a")
+    expect ask("ann", "trial 1m").starts_with("Trial 2 is live.")
+    expect ask("ann", "confirm") == "Trial 2 is confirmed."
+    draft_long_texts(2_000, "b")
+    expect ask("ann", "trial 1m").starts_with("Trial 3 is live.")
+
+    use_up_free_space()
+    reason = each("ann asked for that", "it wasn't confirmed in time")
+    if reason.starts_with("ann") {
+      expect ask("ann", "revert") == "Trial 3 is reverted."
+    } else {
+      wait(1m)
+    }
+
+    power_loss()
+    start([])
+    expect visit("show interface 0 description") == "interface 0 description {"a".repeat(1_000)}"
+    expect later_history()[3..] == ["trial 3 reverted: {reason}"]
+  })
+}
+
 test "a revert that can't be saved says so, and leaves the trial to end on time" {
   with_server(() => {
     start_second_trial()
