@@ -77,13 +77,16 @@ pub data Proposal {
 
 pub type Request = start(Proposal) | confirm(by: Str, trial: Int) | revert(by: Str) | record_lapse
 
+// Undoing a trial has to work even when the disk is full or memory is short.
+fn Request.may_use_reserve(self) -> Bool { self is :revert(_) | :record_lapse }
+
 // Every change is saved through here. Returns the latest trial's number, once that's on disk.
 pub fn save_change(run: Run, request: Request) -> Int {
   database.change(rules.no_caller(), (state, tx) => {
     // The time is read inside the change, so that waiting for a turn can't make a late one count.
     claim before State.apply(now: now) { last Run.now returned read_now and read_now == now }
 
-    if request is :revert(_) | :record_lapse { tx.allow_when_full() }
+    if request.may_use_reserve() { tx.allow_when_full() }
     state.apply(request, run.now(), tx.now)
     state.settings.latest_trial_number()
   })
@@ -118,6 +121,11 @@ fn State.apply(edit self, request: Request, now: Now, at: Moment) {
   claim if request is :record_lapse { succeeds }
   claim if succeeds and request is not :start(_) {
     if is_left_alone { identical(@settings.trial, earlier.trial) } else { @settings.trial is none }
+  }
+
+  // The store's reserve is small, so a change that may use it writes no row that holds a tree.
+  claim if request.may_use_reserve() {
+    identical(@settings, old @settings) and identical(@unconfirmed_draft, old @unconfirmed_draft)
   }
 
   // **Starting.** A trial is just what was asked for, on top of just what was reviewed.
