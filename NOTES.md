@@ -31,11 +31,10 @@
 - There's one trial at a time, and no way to go live without one. It has to change something, and
   it empties its owner's draft.
 - A trial's time is elapsed time, so changing the machine's date doesn't move its end.
-- A trial ends on time even if the disk is full. The history gets its record once there's room. If
-  the server restarts before then, the record gives the restart as the reason.
-- On a full disk `confirm` is refused, but `revert` uses the store's reserve of about 1 MB. If the
-  confirmed settings don't fit in that, or no write works, `revert` says that nothing has changed,
-  and the trial runs until its deadline or a restart.
+- On a full disk `confirm` is refused, but a revert is saved in the store's reserve, however large
+  the settings are. If no write works at all, `revert` says that nothing has changed.
+- A trial ends on time even if no write works. The history gets its record, with that later date,
+  once one does. If the server restarts before then, the record gives the restart as the reason.
 - A `confirm` is for the trial that its connection last started, or was shown by `status` or on
   signing in. So one that's held up can't keep a later trial, and a connection that was already open
   needs `status` before it can confirm a trial from another. `revert` ends whichever is running.

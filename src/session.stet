@@ -45,8 +45,8 @@ pub fn begin(operator: Str, run: Run) -> (Session, Text) {
   session = Session {
     operator,
     events_seen: state.event_count,
-    reviewed: state.settings.revision(now),
-    known_trial: state.settings.latest_trial_number(),
+    reviewed: state.settings().revision(now),
+    known_trial: state.settings().latest_trial_number(),
   }
 
   (session, welcome + trial_commands.brief_status(state.value, now))
@@ -96,17 +96,17 @@ fn Session.run_line(
     succeeds and @is_review(result, state, now)
   }
 
-  claim @reviewed == old @reviewed or @reviewed == state.settings.revision(now)
+  claim @reviewed == old @reviewed or @reviewed == state.settings().revision(now)
 
   // The command that's run is the one that was found in her current mode.
   claim before Session.run_command(command: run_as) {
     last commands.find(_, mode) returned found and mode == old @mode and found == run_as
   }
 
-  if @draft.is_empty() { @reviewed = state.settings.revision(now) }
+  if @draft.is_empty() { @reviewed = state.settings().revision(now) }
 
   if help.parse_question(line) is some(question) {
-    return help.answer(question, @mode, schema, @shown(state.settings.live(now).tree.value))
+    return help.answer(question, @mode, schema, @shown(state.settings().live(now).tree.value))
   }
 
   words = commands.split(line)
@@ -118,8 +118,8 @@ fn Session.run_line(
 
 // Whether `reply` lists all that the draft would change in the live settings, whatever the mode.
 spec fn Session.is_review(self, reply: Str, state: State, now: Now) -> Bool {
-  live = state.settings.live(now).tree.value
-  @reviewed == state.settings.revision(now)
+  live = state.settings().live(now).tree.value
+  @reviewed == state.settings().revision(now)
     and tree.lists_differences(reply, live, @draft.applied_to(live))
 }
 
@@ -156,7 +156,7 @@ fn Session.run_command(
     }
   }
 
-  (version, revision) = (state.settings.live(now), state.settings.revision(now))
+  (version, revision) = (state.settings().live(now), state.settings().revision(now))
   live = version.tree.value
 
   // Where a command takes a place, these are the words that lead to it from the top.
@@ -180,7 +180,7 @@ fn Session.run_command(
     :revert => return trial_commands.revert(run, @operator)
     :recall => return @recall(live, revision, state.reverted_draft(now))
     :status => {
-      @known_trial = state.settings.latest_trial_number()
+      @known_trial = state.settings().latest_trial_number()
       return trial_commands.status(state, now)
     }
     :help => return help.list_commands(@mode) + help.hint

@@ -13,18 +13,33 @@ import ./uptime { Now, Run }
 
 const max_events = 100_000  // Older ones are dropped.
 
+// Each field here is saved as one row, which is written whole whenever it changes.
 pub type State {
-  pub readonly settings: Settings = Settings(),
+  // Read these two through `settings`. A revert is noted beside the trees, so that saving it takes
+  // only a few bytes.
+  saved_settings: Settings = Settings(),
+  is_trial_reverted: Bool = false,
 
-  // The latest trial's edits, unless it was confirmed. Each field here is saved as one row, and
-  // a row has no room for this as well as the two trees in `settings`.
+  // The latest trial's edits, unless it was confirmed. A row has no room for this as well as the
+  // two trees.
   unconfirmed_draft: Frozen<Draft>? = none,
 
   events: store.Table<Int, Event> = store.Table(),  // They're numbered from 1.
   pub readonly event_count: Int = 0,                // It includes those that were dropped.
 }
 
-pub State is store.Tables
+pub State is store.Tables { saved_settings as "settings" }
+
+pub fn State.settings(self) -> Settings {
+  var settings = @saved_settings
+  if @is_trial_reverted { settings.revert() }
+  settings
+}
+
+fn State.set_settings(edit self, take settings: Settings) {
+  @saved_settings = settings
+  @is_trial_reverted = false
+}
 
 pub const database = saved_state.Database<State>.new()
 
@@ -36,13 +51,13 @@ pub State is saved_state.Stored {
   fn rules(before: State, after: State, edit tx: saved_state.Tx) {
     has_new_event = after.event_count > before.event_count
     first_event = if has_new_event { after.events.get(before.event_count + 1) } else { none }
-    trial = before.settings.trial
+    trial = before.settings().trial
 
     is_confirmed = trial is some(kept) and first_event?.action == :confirmed(kept.owner)
-    expected = if is_confirmed { trial?.version } else { before.settings.confirmed }
+    expected = if is_confirmed { trial?.version } else { before.settings().confirmed }
     kept_confirmed = tx.keeps_rule(
       "the confirmed settings change just when a trial's owner confirms it",
-      expected == after.settings.confirmed,
+      expected == after.settings().confirmed,
     )
     proved require kept_confirmed
 
@@ -51,7 +66,7 @@ pub State is saved_state.Stored {
       and event.action is :confirmed(_) | :reverted(_)
     kept_explained = tx.keeps_rule(
       "a trial can't end without a record of why",
-      trial is none or trial == after.settings.trial or is_explained,
+      trial is none or trial == after.settings().trial or is_explained,
     )
     proved require kept_explained
 
@@ -88,17 +103,17 @@ pub fn save_change(run: Run, request: Request) -> Int {
 
     if request.may_use_reserve() { tx.allow_when_full() }
     state.apply(request, run.now(), tx.now)
-    state.settings.latest_trial_number()
+    state.settings().latest_trial_number()
   })
 }
 
 // `now` is what a trial is measured by, and `at` is the date for the history. If this fails, the
 // store drops its edits.
 fn State.apply(edit self, request: Request, now: Now, at: Moment) {
-  spec earlier = old @settings
+  spec earlier = (old self).settings()
   spec was_running = earlier.trial is some(trial) and is_in_time(trial, now)
   spec is_left_alone = earlier.trial is none or (was_running and request is :record_lapse)
-  claim @settings.follows(earlier)
+  claim @settings().follows(earlier)
 
   // **Confirming.** It works exactly for the trial that she means, if that's her own and in time.
   // Nothing else changes the confirmed settings.
@@ -110,9 +125,9 @@ fn State.apply(edit self, request: Request, now: Now, at: Moment) {
   }
 
   claim if succeeds and request is :confirm(_, _) {
-    identical(some(@settings.confirmed), earlier.trial?.version)
+    identical(some(@settings().confirmed), earlier.trial?.version)
   } else {
-    identical(@settings.confirmed, earlier.confirmed)
+    identical(@settings().confirmed, earlier.confirmed)
   }
 
   // **Restoring.** A running trial can always be reverted, and one that's over can always be
@@ -120,19 +135,24 @@ fn State.apply(edit self, request: Request, now: Now, at: Moment) {
   claim if request is :revert(_) { succeeds == was_running }
   claim if request is :record_lapse { succeeds }
   claim if succeeds and request is not :start(_) {
-    if is_left_alone { identical(@settings.trial, earlier.trial) } else { @settings.trial is none }
+    if is_left_alone {
+      identical(@settings().trial, earlier.trial)
+    } else {
+      @settings().trial is none
+    }
   }
 
   // The store's reserve is small, so a change that may use it writes no row that holds a tree.
   claim if request.may_use_reserve() {
-    identical(@settings, old @settings) and identical(@unconfirmed_draft, old @unconfirmed_draft)
+    identical(@saved_settings, old @saved_settings)
+      and identical(@unconfirmed_draft, old @unconfirmed_draft)
   }
 
   // **Starting.** A trial is just what was asked for, on top of just what was reviewed.
   claim if succeeds and request is :start(proposal) {
     not was_running
       and proposal.reviewed == earlier.revision(now)
-      and @settings.trial is some(trial)
+      and @settings().trial is some(trial)
       and is_trial_of(trial, proposal, earlier.confirmed.tree.value, now)
   }
 
@@ -152,7 +172,7 @@ fn State.apply(edit self, request: Request, now: Now, at: Moment) {
   claim if succeeds and request is :start(proposal) {
     @events.row(@event_count) is some(event)
       and event.at == at
-      and event.trial == @settings.trial?.version.number
+      and event.trial == @settings().trial?.version.number
       and event.action is :started(by, length)
       and by == proposal.operator
       and length == proposal.length
@@ -169,33 +189,38 @@ fn State.apply(edit self, request: Request, now: Now, at: Moment) {
 
 fn State.start_trial(edit self, proposal: Proposal, now: Now, at: Moment) {
   Proposal { schema, draft, reviewed, operator, length } = proposal
-  if @settings.trial is none and reviewed != @settings.revision(now) {
+  var settings = @settings()
+  if settings.trial is none and reviewed != settings.revision(now) {
     fail refusal("the live settings changed under your draft, so review `diff` first")
   }
 
-  trial = @settings.start(schema, draft, operator, length, now)
+  trial = settings.start(schema, draft, operator, length, now)
+  @set_settings(settings)
   @unconfirmed_draft = Frozen.of(draft)
   @record(Event { at, trial, action: :started(operator, length) })
 }
 
 fn State.confirm_trial(edit self, operator: Str, number: Int, now: Now, at: Moment) {
-  trial = @settings.confirm(operator, number, now)
+  var settings = @settings()
+  trial = settings.confirm(operator, number, now)
+  @set_settings(settings)
   @unconfirmed_draft = none
   @record(Event { at, trial, action: :confirmed(operator) })
 }
 
 fn State.revert_trial(edit self, take reason: Reason, at: Moment) {
-  trial = @settings.revert()
+  trial = @settings().trial?.version.number else fail refusal("no trial is running")
+  @is_trial_reverted = true
   @record(Event { at, trial, action: :reverted(reason) })
 }
 
 fn State.revert_if_lapsed(edit self, now: Now, at: Moment) {
-  if @settings.trial?.lapse(now) is some(reason) { @revert_trial(reason, at) }
+  if @settings().trial?.lapse(now) is some(reason) { @revert_trial(reason, at) }
 }
 
 // Returns the latest trial's edits if it was reverted, so that they can be mended and tried again.
 pub fn State.reverted_draft(self, now: Now) -> Draft? {
-  if @settings.running_trial(now) is not none { return none }
+  if @settings().running_trial(now) is not none { return none }
   (try @unconfirmed_draft).value
 }
 

@@ -7,14 +7,14 @@ fn at(uptime: Duration) -> Now { Now { run_id: "first", uptime } }
 
 fn start_at(edit state: State, uptime: Duration) -> Int {
   (schema, draft) = (example_schema(), draft_with(["interface eth0"]))
-  reviewed = state.settings.revision(at(uptime))
+  reviewed = state.settings().revision(at(uptime))
   proposal = Proposal { schema, draft, reviewed, operator: "ann", length: 1m }
   apply_at(edit state, :start(proposal), uptime)
 }
 
 fn apply_at(edit state: State, request: Request, uptime: Duration) -> Int {
   state.apply(request, at(uptime), epoch)
-  state.settings.latest_trial_number()
+  state.settings().latest_trial_number()
 }
 
 // Returns whether the rules allow this edit while Ann's trial is running.
@@ -28,6 +28,14 @@ fn is_allowed(make_edit: fn(edit State) -> Int fails Refusal) -> Bool {
   tx.broken_rule is none
 }
 
+// These two end the trial and leave the history alone.
+fn revert_quietly(edit state: State) -> Int {
+  if each(true, false) { state.is_trial_reverted = true } else { state.saved_settings.revert() }
+  1
+}
+
+fn confirm_quietly(edit state: State) -> Int { state.saved_settings.confirm("ann", 1, at(1s)) }
+
 test "the rules allow each way in which a trial ends" {
   expect is_allowed(state => apply_at(edit state, :confirm("ann", 1), 1s))
   expect is_allowed(state => apply_at(edit state, :revert("bo"), 1s))
@@ -36,16 +44,16 @@ test "the rules allow each way in which a trial ends" {
 }
 
 test "the rules refuse an ending that's unrecorded, or recorded wrongly" {
-  expect not is_allowed(state => state.settings.revert())
-  expect not is_allowed(state => state.settings.confirm("ann", 1, at(1s)))
+  expect not is_allowed(state => revert_quietly(edit state))
+  expect not is_allowed(state => confirm_quietly(edit state))
   expect not is_allowed(state => {
     state.record(Event { at: epoch, trial: 1, action: :reverted(:expired) })
-    state.settings.confirm("ann", 1, at(1s))
+    confirm_quietly(edit state)
   })
 
   expect not is_allowed(state => {
     state.record(Event { at: epoch, trial: 1, action: :confirmed("ann") })
-    state.settings.revert()
+    revert_quietly(edit state)
   })
 }
 
@@ -59,6 +67,12 @@ test "the rules refuse to edit an event, or to drop it early" {
     state.events.remove(1)
     1
   })
+}
+
+test "a trial is reverted only once" {
+  var state = State {}
+  expect start_at(edit state, 0s) == 1 and apply_at(edit state, :revert("bo"), 1s) == 1
+  expect apply_at(edit state, :revert("bo"), 2s) fails Refusal { message: "no trial is running" }
 }
 
 test "a new trial first records the one that has lapsed" {

@@ -51,14 +51,14 @@ fn save(run: Run, request: Request) -> Int {
 }
 
 pub fn status(state: State, now: Now) -> Text {
-  trial = state.settings.running_trial(now) else return no_trial(state)
+  trial = state.settings().running_trial(now) else return no_trial(state)
   "{time_left(trial, now)}:\n"
-    + tree.differences(state.settings.confirmed.tree.value, trial.version.tree.value)
+    + tree.differences(state.settings().confirmed.tree.value, trial.version.tree.value)
 }
 
 // This is short whatever the trial changes, since it comes before she can confirm or revert.
 pub fn brief_status(state: State, now: Now) -> Text {
-  trial = state.settings.running_trial(now) else return no_trial(state)
+  trial = state.settings().running_trial(now) else return no_trial(state)
   "{time_left(trial, now)}. `status` lists what it changes.\n"
 }
 

@@ -135,13 +135,11 @@ pub fn Settings.confirm(edit self, operator: Str, number: Int, now: Now) -> Int 
   @confirmed.number
 }
 
-// Ends the trial without keeping it, and returns its number.
-pub fn Settings.revert(edit self) -> Int {
-  claim succeeds == (old @trial is not none)
+// Ends any trial without keeping it.
+pub fn Settings.revert(edit self) {
   claim every later: Now { identical(@live(later), old @confirmed) }
 
-  trial = @trial.take() else fail refusal("no trial is running")
-  trial.version.number
+  @trial = none
 }
 
 // ## Why a revision can stand for the tree that was reviewed

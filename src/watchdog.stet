@@ -20,7 +20,7 @@ pub fn record_lapsed_trials(run: Run) {
 
 fn wait_or_record(run: Run) {
   (event_count, time_left) =
-    database.state().read(state => (state.event_count, state.settings.time_to_lapse(run.now())))
+    database.state().read(state => (state.event_count, state.settings().time_to_lapse(run.now())))
   if time_left > 0s {
     news = database.watch(state => state.event_count != event_count)
     _ = news.key.wait_until(time_left, () => news.is_due())
