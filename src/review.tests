@@ -1,4 +1,5 @@
 import ./examples { example_schema, place_of, schema_of, tree_with }
+import ./refusal { Refusal }
 
 fn problems_with(lines: [Str]) -> List<Text> { problems(example_schema(), tree_with(lines)) }
 
@@ -37,6 +38,25 @@ test "an entry that was made under another schema is a problem" {
   tree[place_of(words)] = entry
   expect problems(example_schema(), tree)
     == ["`{words}` doesn't fit the schema, so set it again or delete it"]
+}
+
+// Returns the lines that say why a tree can't go live, if it has this many empty items, and each of
+// them needs this many settings.
+fn complaints(item_count: Size, required_count: Size) -> List<Text> {
+  settings =
+    List.filled_by(required_count, n => `{"type":"text","required":true,"name":"` + "s{n}\"}")
+  schema = schema_of(`[{"name":"l","type":"list","children":[` + settings.join(",") + "]}]")
+  var tree = Tree()
+  for item in 0..item_count { tree[place_of("l {item}")] = :item }
+  check_fit(schema, tree) catch Refusal(refused) {
+    return refused.message.lines()[1..].map(line => Text(line.trim()))
+  }
+
+  []
+}
+
+test "a draft with a million problems gets a short refusal" {
+  expect complaints(10_000, 100).size == 101
 }
 
 test "a tree may have 10,000 entries" {
