@@ -35,6 +35,8 @@ pub fn problems(schema: Schema, tree: Tree) -> List<Text> {
     has_every_target(tree) and has_declared_targets(schema, tree)
   }
 
+  claim result.size <= 101  // However many there are, she gets a reply that she can read.
+
   var found = List<Text>()
   if tree.size > max_entries {
     found.push("there are more than {max_entries} values and items")

@@ -59,6 +59,22 @@ test "a draft with a million problems gets a short refusal" {
   expect complaints(10_000, 100).size == 101
 }
 
+type Count = Int where 0 <= it <= 30
+
+test "a refusal has up to 100 true problems, and says if there are more" (
+  items: Count,
+  required: Count,
+) {
+  lines = complaints(items, required)
+  all = List.filled_by(items * required, n => "`l {n / required} s{n % required}` is required")
+  if all.size <= 100 {
+    expect lines == all.sorted()
+  } else {
+    expect lines[100..] == ["and there are more"]
+    expect Set.of(lines[..100]).intersection(Set.of(all)).size == 100
+  }
+}
+
 test "a tree may have 10,000 entries" {
   var tree = Tree()
   for number in 0..10_000 { tree[place_of("interface {number}")] = :item }
