@@ -49,6 +49,7 @@
   or an hour of silence (a minute before signing in).
 - A tree has at most 10,000 values and items, and a draft writes at most that many. A schema is at
   most 8 levels deep.
+- `check` and `trial` list at most 100 problems, and say if there are more.
 - A text is at most 1,000 bytes, with no control characters. A name is 1 to 64 letters, digits or
   `- _ . / : @`.
 - The history keeps the latest 100,000 events, and `history` shows 20 unless it's given a count.

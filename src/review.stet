@@ -3,6 +3,8 @@ import ./refusal { refusal }
 import ./schema { Node, Schema }
 import ./tree { has_every_target, max_entries, Entry, Place, Tree }
 
+const max_listed_problems = 100
+
 // Whether every setting that the schema declares as a reference is to an item in the declared list.
 // `has_every_target` alone would pass one that was kept as plain text.
 pub spec fn has_declared_targets(schema: Schema, tree: Tree) -> Bool {
@@ -18,7 +20,7 @@ spec fn has_declared_target(schema: Schema, tree: Tree, place: Place, entry: Ent
     and tree.get(item) == :item
 }
 
-// Refuses a tree that has problems, and lists them all.
+// Refuses a tree that has problems, and lists them.
 pub fn check_fit(schema: Schema, tree: Tree) {
   claim if succeeds {
     has_every_target(tree) and has_declared_targets(schema, tree)
@@ -43,8 +45,17 @@ pub fn problems(schema: Schema, tree: Tree) -> List<Text> {
   }
 
   add_missing(edit found, tree, [], schema.nodes)
-  for place, entry in tree { add_problems(edit found, schema, tree, place, entry) }
+  for place, entry in tree {
+    if found.size > max_listed_problems { break }  // Every item could lack every setting.
+    add_problems(edit found, schema, tree, place, entry)
+  }
+
   found.sort()
+  if found.size > max_listed_problems {
+    found.truncate(max_listed_problems)
+    found.push("and there are more")
+  }
+
   found
 }
 
@@ -73,13 +84,13 @@ fn add_missing(edit found: List<Text>, tree: Tree, parent: Place, nodes: [Node])
   claim found.size >= (old found).size
 
   for node in nodes {
-    place = copy parent + [node.name]
     match node.shape {
-      :section(inner) => add_missing(edit found, tree, place, inner)
-      :setting(setting) => if setting.is_required and not tree.has(place) {
-        found.push("`{place.join(" ")}` is required")
+      :section(inner) => add_missing(edit found, tree, copy parent + [node.name], inner)
+      :setting(setting) if setting.is_required => {
+        place = copy parent + [node.name]
+        if not tree.has(place) { found.push("`{place.join(" ")}` is required") }
       }
-      :list(_) => {}
+      :setting(_) | :list(_) => {}
     }
   }
 }
