@@ -1,0 +1,53 @@
+// These drive a session directly, for timings that a scene can't produce. A slow save stops the
+// whole of a simulated server, but a real one goes on answering from what was saved before.
+import system { FakeDisk }
+import ./examples { example_schema }
+
+with Fs, Disk, FileInfo, FileControl = FakeDisk.new()
+
+const review_first = "error: the live settings changed under your draft, so review `diff` first\n"
+
+fn Session.ask(edit self, run: Run, line: Str) -> Text { @respond(example_schema(), run, line) }
+
+// Answers as if the trial's time were up while a `confirm` that came in time is still being saved.
+fn Session.ask_past_deadline(edit self, run: Run, line: Str) -> Text {
+  late = Now { ..run.now(), uptime: 1h }
+  @run_line(example_schema(), run, database.state().value, late, line) catch Refusal(refused) {
+    refused.message
+  }
+}
+
+// Ann has a hostname on trial, and Bo has begun a draft on top of that.
+fn begin_trial_and_draft(run: Run) -> (Session, Session) {
+  var (ann, _) = begin("ann", run)
+  for line in [
+    "configure",
+    "set system ssh port 22",
+    "trial 1m",
+    "confirm",
+    "set system hostname gate",
+  ] {
+    _ = ann.ask(run, line)
+  }
+
+  expect ann.ask(run, "trial 1m").starts_with("Trial 2 is live.")
+  var (bo, _) = begin("bo", run)
+  for line in ["configure", "set interface eth0"] { expect bo.ask(run, line) == "" }
+  (ann, bo)
+}
+
+test "a draft needs a fresh review if she saw the older settings while a confirm was being saved" {
+  with saved_state.Store = database.open_in("data") {
+    run = Run.begin()
+    var (ann, bo) = begin_trial_and_draft(run)
+
+    // He deletes what looks like just the SSH port, and it would now take her hostname.
+    expect bo.ask_past_deadline(run, "show system") == "system ssh port 22\n"
+    expect bo.ask_past_deadline(run, "delete system") == ""
+    expect ann.ask(run, "confirm") == "Trial 2 is confirmed.\n"
+
+    expect bo.ask(run, "trial 1m") == review_first
+    expect bo.ask(run, "diff") == "+ interface eth0\n- system hostname gate\n- system ssh port 22\n"
+    expect bo.ask(run, "trial 1m").starts_with("Trial 3 is live.")
+  }
+}
