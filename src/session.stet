@@ -22,7 +22,7 @@ pub type Session {
   mode: Mode = :viewing,
   draft: Draft = Draft(),
   // What was live when she began the draft, or last saw its differences.
-  reviewed: Revision,
+  reviewed: Revision?,
   // The trial that her `confirm` means: the latest as of when she signed in, started one or asked
   // for `status`. A notice doesn't count, since it can cross with a line that she has already sent.
   known_trial: Int,
@@ -96,7 +96,8 @@ fn Session.run_line(
     succeeds and @is_review(result, state, now)
   }
 
-  claim @reviewed == old @reviewed or @reviewed == state.settings().revision(now)
+  // No review outlasts a line that was answered from other settings, whatever is live afterward.
+  claim @reviewed is none or @reviewed == state.settings().revision(now)
 
   // The command that's run is the one that was found in her current mode.
   claim before Session.run_command(command: run_as) {

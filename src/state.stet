@@ -85,7 +85,7 @@ pub State is saved_state.Stored {
 pub data Proposal {
   schema: read Schema,
   draft: read Draft,
-  reviewed: Revision,
+  reviewed: Revision?,
   operator: Str,
   length: Duration,
 }

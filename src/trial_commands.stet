@@ -15,7 +15,7 @@ pub fn start(
   run: Run,
   operator: Str,
   draft: Draft,
-  reviewed: Revision,
+  reviewed: Revision?,
   length_word: Str,
 ) -> (Int, Text) {
   length = time.parse_duration(length_word) else fail bad_length()
