@@ -21,7 +21,8 @@ pub type Session {
   pub readonly events_seen: Int,
   mode: Mode = :viewing,
   draft: Draft = Draft(),
-  // What was live when she began the draft, or last saw its differences.
+  // What was live when she began the draft, or last saw its differences. It's none once she has
+  // been answered from other settings.
   reviewed: Revision?,
   // The trial that her `confirm` means: the latest as of when she signed in, started one or asked
   // for `status`. A notice doesn't count, since it can cross with a line that she has already sent.
@@ -70,7 +71,7 @@ pub fn Session.prompt(self) -> Text {
 
 pub fn Session.respond(edit self, schema: Schema, run: Run, line: [u8]) -> Text {
   // A review is of the settings that were read for this line, and it's the reply that she gets.
-  claim if @reviewed != old @reviewed and not (old @draft).is_empty() {
+  claim if @reviewed is not none and @reviewed != old @reviewed and not (old @draft).is_empty() {
     any saved_state.Database<State>.state(_) returned read_state {
       any Run.now(_) returned now { @is_review(result, read_state.value, now) }
     }
@@ -92,7 +93,7 @@ fn Session.run_line(
 ) -> Text {
   // **Reviewing.** Once a draft has edits, nothing counts as a review of it but a reply that lists
   // all of its differences.
-  claim if @reviewed != old @reviewed and not (old @draft).is_empty() {
+  claim if @reviewed is not none and @reviewed != old @reviewed and not (old @draft).is_empty() {
     succeeds and @is_review(result, state, now)
   }
 
@@ -104,7 +105,8 @@ fn Session.run_line(
     last commands.find(_, mode) returned found and mode == old @mode and found == run_as
   }
 
-  if @draft.is_empty() { @reviewed = state.settings().revision(now) }
+  revision = state.settings().revision(now)
+  @reviewed = if @draft.is_empty() or @reviewed == revision { revision } else { none }
 
   if help.parse_question(line) is some(question) {
     return help.answer(question, @mode, schema, @shown(state.settings().live(now).tree.value))

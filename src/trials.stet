@@ -14,8 +14,8 @@ import ./uptime { Now }
 // `number` is that of the trial that made the tree, or 0 for the empty one of a new server.
 pub data Version { number: Int, tree: Frozen<Tree> }
 
-// This changes whenever the live settings do, and never changes back. A version's number alone
-// would, since reverting a trial makes the older version live again.
+// This changes whenever the live settings do. Unlike a version's number, it doesn't change back
+// when a trial is reverted. It does if a `confirm` is still being saved at the deadline.
 pub data Revision { trial_count: Int, version_number: Int }
 
 pub data Trial { version: Version, owner: Text, run_id: Text, ends: Duration }
