@@ -100,9 +100,14 @@ fn Session.run_line(
   // No review outlasts a line that was answered from other settings, whatever is live afterward.
   claim @reviewed is none or @reviewed == state.settings().revision(now)
 
-  // The command that's run is the one that was found in her current mode.
+  // The command that's run is the one that was found for her first word, in her current mode.
   claim before Session.run_command(command: run_as) {
-    last commands.find(_, mode) returned found and mode == old @mode and found == run_as
+    last commands.split(typed) returned split_words
+      and typed == line
+      and last commands.find(word, mode) returned found
+      and split_words.first() == word
+      and mode == old @mode
+      and found == run_as
   }
 
   revision = state.settings().revision(now)

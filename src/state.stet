@@ -97,9 +97,17 @@ fn Request.may_use_reserve(self) -> Bool { self is :revert(_) | :record_lapse }
 
 // Every change is saved through here. Returns the latest trial's number, once that's on disk.
 pub fn save_change(run: Run, request: Request) -> Int {
+  // Nothing goes around `apply` to add an event or to change the settings.
+  claim never uses State.record except [State.apply]
+  claim never uses State.set_settings except [State.apply]
+
   database.change(rules.no_caller(), (state, tx) => {
     // The time is read inside the change, so that waiting for a turn can't make a late one count.
     claim before State.apply(now: now) { last Run.now returned read_now and read_now == now }
+
+    // What's applied is what was asked for, once.
+    claim before State.apply(request: applied) { identical(applied, request) }
+    claim State.apply.calls.size == 1
 
     if request.may_use_reserve() { tx.allow_when_full() }
     state.apply(request, run.now(), tx.now)
