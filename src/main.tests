@@ -289,6 +289,16 @@ test "a confirm that was held up until its trial had ended doesn't keep her next
   })
 }
 
+test "history shows the latest 20 events unless it's given a count" {
+  with_server(() => {
+    _ = sign_in("ann")
+    enter("ann", ["configure"])
+    for number in 1..=11 { _ = ask("ann", "set interface {number}\ntrial 1m\nconfirm") }
+    events = ask("ann", "history 99").lines().map(line => Text(line))
+    expect events.size == 22 and ask("ann", "history") == events[2..].join("\n")
+  })
+}
+
 test "anyone can see what a trial changes, and revert it" {
   with_server(() => {
     start_second_trial()

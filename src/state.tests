@@ -98,12 +98,12 @@ test "the latest events come oldest first" {
   expect state.latest_events(9).map(event => event.trial) == [1, 2, 3]
 }
 
-test "a full history drops its oldest event" {
-  before = with_events(max_events)
+test "a history of 100,000 events drops its oldest for a new one" {
+  before = with_events(100_000)
   var after = copy before, tx = saved_state.fake_tx("", epoch)
   expect start_at(edit after, 0s) == 1
-  events = after.latest_events(max_events + 1)
-  expect events.size == max_events and events[0].trial == 2
+  events = after.latest_events(100_001)
+  expect events.size == 100_000 and events[0].trial == 2
 
   saved_state.run_rules(before, after, edit tx)
   expect tx.broken_rule is none
