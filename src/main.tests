@@ -38,10 +38,19 @@ fn send(connection: Str, text: Str) -> Text {
   write_bytes(connection, text, 1s).bytes().utf8_lossy()
 }
 
-// Sends a line, and returns the reply without its prompt.
+// Sends a line, and returns the reply without its prompts.
 fn ask(connection: Str, line: Str) -> Text {
-  send(connection, "{line}\n").lines().filter(each => not each.starts_with("[")).join("\n")
+  send(connection, "{line}\n").lines().filter_map(each => without_prompts(each)).join("\n")
 }
+
+// If a notice came just before a reply, the reply begins on the line of the notice's prompt.
+fn without_prompts(line: Str) -> Text? {
+  if not line.starts_with("[") { return line }
+  rest = line.cut_text("] ").1 else panic("the prompt is unfinished")
+  if rest.is_empty() { none } else { without_prompts(rest) }
+}
+
+expect without_prompts("[edit] error: no") == "error: no" and without_prompts("[edit] ") is none
 
 // Sends lines that have to succeed with nothing to say.
 fn enter(connection: Str, lines: [Str]) {
