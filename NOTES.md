@@ -10,6 +10,11 @@
   and her own later edits don't call for another.
 - **Who may connect?** The spec doesn't say. Here each operator signs in with a token, so that the
   history can name her. The connection isn't encrypted.
+- **Is there a longest trial?** The spec gives none, so a mistyped `trial 5y` is accepted.
+- **What's live while a last-moment `confirm` is being saved?** Here others see the older settings
+  from the deadline until it's saved. They could wait instead, but then a stuck disk would stop `show`.
+- **Should the server start if the confirmed settings don't fit a new schema?** Here it does, so
+  that she can mend them. Until then a text that's now declared a reference may name a missing item.
 
 ## Rules that must always hold
 1. An abbreviation is accepted only when it matches one command in the current mode.
@@ -38,8 +43,9 @@
 - A `confirm` is for the trial that its connection last started, or was shown by `status` or on
   signing in. So one that's held up can't keep a later trial, and a connection that was already open
   needs `status` before it can confirm a trial from another. `revert` ends whichever is running.
-- A `confirm` counts from when its turn to be saved comes. If saving it runs past the deadline,
-  others may briefly see the older settings.
+- A `confirm` counts from when its turn to be saved comes, even if saving it runs past the deadline.
+- When memory is short, a command that needs more closes its connection. That can be a `revert`, if
+  the store is due to compact a large tree, so she should try again. The trial still ends on time.
 - Any operator can `recall` a reverted trial, until the next one starts.
 - Signing in says whose trial is running and for how long, and leaves its differences to `status`.
 - An operator gets no notice of what she did herself, even on another connection.
