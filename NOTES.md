@@ -1,20 +1,11 @@
 # Notes
 
 ## Open questions about the spec
-- **What do live settings control?** The spec names nothing for them to be applied to. So the server
-  keeps them and shows them, and changes nothing else on its machine.
-- **Does a trial go on through a restart?** The spec could mean that it keeps its deadline. Here a
-  restart ends it at once, since restarting is what someone does to a machine that's been cut off.
-- **Does she have to run `diff` before every trial?** The spec says that she reviews the differences,
-  but not that it's enforced. Here it's required only if the live settings changed under her draft,
-  and her own later edits don't call for another.
-- **Who may connect?** The spec doesn't say. Here each operator signs in with a token, so that the
-  history can name her. The connection isn't encrypted.
-- **Is there a longest trial?** The spec gives none, so a mistyped `trial 5y` is accepted.
-- **What's live while a last-moment `confirm` is being saved?** Here others see the older settings
-  from the deadline until it's saved. They could wait instead, but then a stuck disk would stop `show`.
-- **Should the server start if the confirmed settings don't fit a new schema?** Here it does, so
-  that she can mend them. Until then a text that's now declared a reference may name a missing item.
+- **Should `revert` restore the machine when no write works at all?** The ticket asks for a run after
+  every revert, even one that can't be recorded yet. Here that covers a deadline and a failed run.
+  A `revert` that can't be saved is still refused, so the trial stays on the machine until its end.
+- **What becomes of a process that a failed run leaves behind?** The ticket covers runs that succeed
+  or are stopped. Here it's left alone after any exit code, since it may be her way back in.
 
 ## Rules that must always hold
 1. An abbreviation is accepted only when it matches one command in the current mode.
@@ -24,6 +15,13 @@
 4. The confirmed settings change only when I confirm my own trial in time, and then they stay.
 5. The differences that I review are all that my trial changes.
 6. Nobody sees or changes anything before signing in.
+7. Once things are quiet, the last settings that my machine was given are exactly the live ones. If
+   it didn't accept them, `status` says so.
+8. I can't confirm a trial that my machine hasn't accepted.
+9. A program that fails, hangs, ignores its input or floods its output never keeps a trial live past
+   its deadline, or stops me from signing in and reverting.
+
+Rules 7 to 9 are about a server that has `--apply`.
 
 ## Other rules
 - A name in full is accepted even if a longer name begins with it. Case matters.
@@ -31,11 +29,12 @@
   has changes.
 - A draft is a set of edits to whatever is live. If the live settings change under it, even if
   they then change back, `trial` is refused until its author has run `diff` again. Where both
-  changed a place, her edit wins.
+  changed a place, her edit wins. `diff` isn't otherwise required.
 - `edit` doesn't add an item. Setting anything in one does.
 - There's one trial at a time, and no way to go live without one. It has to change something, and
   it empties its owner's draft.
-- A trial's time is elapsed time, so changing the machine's date doesn't move its end.
+- A trial's time is elapsed time, so changing the machine's date doesn't move its end. There's no
+  longest trial, and a restart ends one at once.
 - On a full disk `confirm` is refused, but a revert is saved in the store's reserve, however large
   the settings are. If no write works at all, `revert` says that nothing has changed.
 - A trial ends on time even if no write works. The history gets its record, with that later date,
@@ -44,13 +43,15 @@
   signing in. So one that's held up can't keep a later trial, and a connection that was already open
   needs `status` before it can confirm a trial from another. `revert` ends whichever is running.
 - A `confirm` counts from when its turn to be saved comes, even if saving it runs past the deadline.
+  Until it's saved, others see the older settings and the machine is given them. It's then given
+  the newly confirmed ones again.
 - When memory is short, a command that needs more closes its connection. That can be a `revert`, if
   the store is due to compact a large tree, so she should try again. The trial still ends on time.
 - Any operator can `recall` a reverted trial, until the next one starts.
 - Signing in says whose trial is running and for how long, and leaves its differences to `status`.
 - An operator gets no notice of what she did herself, even on another connection.
-- Restarting with a different schema doesn't change the confirmed settings. What no longer fits has
-  to be set again, or deleted by its full name, before the next trial.
+- Restarting with a different schema doesn't change the confirmed settings, which are applied as they
+  are. What no longer fits has to be set again, or deleted by its full name, before the next trial.
 - A connection is closed after a first line that isn't a valid `login`, a line of over 4,096 bytes,
   or an hour of silence (a minute before signing in).
 - A tree has at most 10,000 values and items, and a draft writes at most that many. A schema is at
@@ -59,3 +60,15 @@
 - A text is at most 1,000 bytes, with no control characters. A name is 1 to 64 letters, digits or
   `- _ . / : @`.
 - The history keeps the latest 100,000 events, and `history` shows 20 unless it's given a count.
+- After a start or a revert, the confirmed settings get one run before the next trial's. Reverts
+  that come while a run is under way share one.
+- A trial that couldn't be applied, or was reverted before it was, has still emptied her draft.
+- While a trial is being applied, that's the reason given for refusing anyone's `confirm`.
+- A run that's due but hasn't begun counts as being applied, in `status` and the greeting.
+- A row of failures to restore ends when any run succeeds, or the server restarts. `applied after
+  all` is recorded if that run is of the confirmed settings, even if a failed trial came between.
+- The history's lines about restoring are saved, and noticed, once a write works. One of them may be
+  the `Latest:` line of `status` and the greeting.
+- A run is stopped by SIGTERM, and SIGKILL a second later. WHY has only what it wrote before that.
+- A server that's told to stop lets a run with the confirmed settings finish, and makes one that's
+  due, but doesn't retry. A `trial` that's still waiting is told that the server is stopping.
