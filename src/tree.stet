@@ -1,4 +1,5 @@
 // A tree of settings, kept as a flat map from each place to what's there.
+import json
 import shlex
 
 // The words that lead from the top of the tree, as in `interface eth0 mtu`.
@@ -36,6 +37,33 @@ pub fn Entry.line(self, place: Place) -> Text {
 pub fn listing(tree: Tree, top: Place) -> Text {
   places = tree.keys().filter(place => place.starts_with(top)).sorted()
   places.map(place => "{tree[place].line(place)}\n").join("")
+}
+
+// Returns the tree as nested JSON objects whose values are strings. It takes no schema, since the
+// confirmed settings may have been made under another.
+pub fn to_json(tree: Tree) -> Text {
+  var text = ""
+  add_object(edit text, tree, tree.keys().sorted(), 0)
+  text
+}
+
+// `places` are sorted, and share their first `depth` words.
+// allow(may-not-terminate): each call is a word deeper, and a schema has at most 8 levels.
+fn add_object(edit text: Text, tree: Tree, places: [Place], depth: Size) {
+  // An item's own entry comes first, and isn't one of its members.
+  members = if places.first()?.size == depth { places[1..] } else { places }
+  text.add("\{")
+  for at, member in members.chunks_by(place => place[depth]) {
+    if at > 0 { text.add(",") }
+    text.add("{json.quote(member[0][depth])}:")
+    if member[0].size == depth + 1 and tree[member[0]].word() is some(word) {
+      text.add(json.quote(word))
+    } else {
+      add_object(edit text, tree, member, depth + 1)
+    }
+  }
+
+  text.add("}")
 }
 
 pub fn changed_places(before: Tree, after: Tree) -> List<Place> {

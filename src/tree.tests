@@ -26,3 +26,26 @@ test "a shown value can be typed back in" (text: Text) {
   editing.set(edit draft, example_schema(), commands.split(Entry.value(text).line(place)))
   expect draft.entry(Map(), place) == :value(text)
 }
+
+test "JSON has an object for each section, list and item, and a string for each value" {
+  expect to_json(Map()) == `{}`
+  expect to_json(tree_with(["sys ssh int eth0", "int eth0.1", "int eth0 mtu 1500", "sys host a"]))
+    == `{"interface":{"eth0":{"mtu":"1500"},"eth0.1":{}},`
+      + `"system":{"hostname":"a","ssh":{"interface":"eth0"}}}`
+  expect to_json(tree_with(["firewall filter in rule 1 action drop", "firewall filter out"]))
+    == `{"firewall":{"filter":{"in":{"rule":{"1":{"action":"drop"}}},"out":{}}}}`
+}
+
+test "every value can be read back from the JSON" (descriptions: Map<u8, Text>) {
+  var tree = Tree()
+  for name, text in descriptions {
+    tree[["interface", "{name}", "description"]] = :value(text)
+    tree[["interface", "{name}"]] = :item
+  }
+
+  decoded = json.decode<Map<Text, Map<Text, Map<Text, Text>>>>(to_json(tree))
+  expect decoded.values().sum(items => items.size) == descriptions.size
+  for name, text in descriptions {
+    expect decoded["interface"]["{name}"] == Map.of_pairs([("description", text)])
+  }
+}
