@@ -12,6 +12,18 @@ pub type LastLine {
 pub fn LastLine.new() -> LastLine { LastLine {} }
 
 pub fn LastLine.add(edit self, chunk: [u8]) {
+  // Nothing before a line that's plainly not blank can matter. Skipping it keeps a noisy program
+  // from timing out while it waits to be read.
+  visible = chunk.find_last_where(byte => byte is '!'..='~')
+  if visible is some(at) and chunk[..at].find_last('\n') is some(newline) {
+    self = LastLine()
+    @add_chars(chunk[newline..])
+  } else {
+    @add_chars(chunk)
+  }
+}
+
+fn LastLine.add_chars(edit self, chunk: [u8]) {
   bytes = @partial_char + chunk
   whole = bytes.trim_partial_char()
   @partial_char = bytes[whole.size..]
