@@ -2,7 +2,7 @@
 import time
 
 // Why a trial was undone.
-pub type Reason = expired | restarted | requested(by: Text)
+pub type Reason = expired | restarted | requested(by: Text) | rejected(why: Text)
 
 pub type Action = started(by: Text, length: Duration) | confirmed(by: Text) | reverted(Reason)
 
@@ -12,7 +12,7 @@ pub data Event { at: Moment, trial: Int, action: Action }
 pub fn Event.operator(self) -> Str? {
   match @action {
     :started(by, _) | :confirmed(by) | :reverted(:requested(by)) => by
-    :reverted(:expired | :restarted) => none
+    :reverted(:expired | :restarted | :rejected(_)) => none
   }
 }
 
@@ -23,6 +23,7 @@ pub fn Event.line(self) -> Text {
     :reverted(:expired) => "reverted: it wasn't confirmed in time"
     :reverted(:restarted) => "reverted: the server restarted before it was confirmed"
     :reverted(:requested(by)) => "reverted: {by} asked for that"
+    :reverted(:rejected(why)) => "reverted: it couldn't be applied: {why}"
   }
 
   "{@at} trial {@trial} {what}"

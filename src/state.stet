@@ -119,17 +119,18 @@ pub fn save_change(run: Run, request: Request) -> Int {
 // store drops its edits.
 fn State.apply(edit self, request: Request, now: Now, at: Moment) {
   spec earlier = (old self).settings()
-  spec was_running = earlier.trial is some(trial) and is_in_time(trial, now)
+  spec was_running = earlier.trial is some(trial) and is_running(trial, now)
   spec is_left_alone = earlier.trial is none or (was_running and request is :record_lapse)
   claim @settings().follows(earlier)
 
-  // **Confirming.** It works exactly for the trial that she means, if that's her own and in time.
-  // Nothing else changes the confirmed settings.
+  // **Confirming.** It works exactly for the trial that she means, if that's her own, in time and
+  // accepted by the machine. Nothing else changes the confirmed settings.
   claim if request is :confirm(operator, number) {
     succeeds
       == (was_running
         and earlier.trial?.owner == operator
-        and earlier.trial?.version.number == number)
+        and earlier.trial?.version.number == number
+        and (now.verdict is :not_needed or now.verdict == :accepted(number)))
   }
 
   claim if succeeds and request is :confirm(_, _) {
@@ -249,8 +250,12 @@ pub fn State.latest_events(self, count: Size) -> List<Event> { @events_after(@ev
 // ## Terms for the claims
 // These say again what src/trials.stet works out, so that a slip there can't hide in both.
 
-spec fn is_in_time(trial: Trial, now: Now) -> Bool {
-  trial.run_id == now.run_id and now.uptime < trial.ends
+spec fn is_running(trial: Trial, now: Now) -> Bool {
+  trial.run_id == now.run_id and now.uptime < trial.ends and not is_rejected(trial, now)
+}
+
+spec fn is_rejected(trial: Trial, now: Now) -> Bool {
+  now.verdict is :rejected(number, _) and number == trial.version.number
 }
 
 spec fn is_trial_of(trial: Trial, proposal: Proposal, confirmed: Tree, now: Now) -> Bool {
@@ -264,11 +269,13 @@ spec fn is_trial_of(trial: Trial, proposal: Proposal, confirmed: Tree, now: Now)
 
 spec fn is_true_ending(event: Event, trial: Trial, request: Request, now: Now) -> Bool {
   event.trial == trial.version.number and match event.action {
-    :confirmed(by) => request is :confirm(operator, _) and operator == by and is_in_time(trial, now)
+    :confirmed(by) => request is :confirm(operator, _) and operator == by and is_running(trial, now)
     :reverted(:requested(by)) =>
-      request is :revert(operator) and operator == by and is_in_time(trial, now)
-    :reverted(:expired) => trial.run_id == now.run_id and now.uptime >= trial.ends
+      request is :revert(operator) and operator == by and is_running(trial, now)
+    :reverted(:expired) =>
+      trial.run_id == now.run_id and now.uptime >= trial.ends and not is_rejected(trial, now)
     :reverted(:restarted) => trial.run_id != now.run_id
+    :reverted(:rejected(why)) => now.verdict == :rejected(trial.version.number, why)
     :started(_, _) => false
   }
 }

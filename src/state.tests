@@ -3,7 +3,7 @@ import ./refusal { Refusal }
 
 const epoch = Moment.epoch()
 
-fn at(uptime: Duration) -> Now { Now { run_id: "first", uptime } }
+fn at(uptime: Duration) -> Now { Now { run_id: "first", uptime, verdict: :not_needed } }
 
 fn start_at(edit state: State, uptime: Duration) -> Int {
   (schema, draft) = (example_schema(), draft_with(["interface eth0"]))
@@ -80,6 +80,13 @@ test "a new trial first records the one that has lapsed" {
   expect start_at(edit state, 0s) == 1 and start_at(edit state, 1m) == 2
   expect state.latest_events(2).map(event => event.action)
     == [:reverted(:expired), :started("ann", 1m)]
+}
+
+test "a rejected trial is recorded as that, even if its deadline has passed since" {
+  var state = State {}
+  expect start_at(edit state, 0s) == 1
+  state.apply(:record_lapse, Now { ..at(each(1s, 1h)), verdict: :rejected(1, "timed out") }, epoch)
+  expect state.latest_events(1)[0].line().ends_with("reverted: it couldn't be applied: timed out")
 }
 
 fn with_events(count: Int) -> State {

@@ -22,7 +22,9 @@ pub data Trial { version: Version, owner: Text, run_id: Text, ends: Duration }
 
 // Returns why the trial is over, if it is.
 pub fn Trial.lapse(self, now: Now) -> Reason? {
-  if now.run_id != @run_id { :restarted } else if now.uptime >= @ends { :expired } else { none }
+  if now.run_id != @run_id { return :restarted }
+  if now.verdict is :rejected(trial, why) and trial == @version.number { return :rejected(why) }
+  if now.uptime >= @ends { :expired } else { none }
 }
 
 pub type Settings {
@@ -78,11 +80,12 @@ pub fn Settings.start(
     @trial is some(trial) and review.has_declared_targets(schema, trial.version.tree.value)
   }
 
-  // **Restoring.** The draft is live until its time is up or the server restarts, and from then on
-  // the settings are exactly those that were last confirmed.
+  // **Restoring.** The draft is live until its time is up, the machine rejects it or the server
+  // restarts, and from then on the settings are exactly those that were last confirmed.
   claim if succeeds {
     every later: Now {
-      if later.run_id == now.run_id and later.uptime < now.uptime + length {
+      is_rejected = later.verdict is :rejected(number, _) and number == result
+      if later.run_id == now.run_id and later.uptime < now.uptime + length and not is_rejected {
         every place: Place {
           @live(later).tree.get(place) == draft.entry((old @confirmed).tree.value, place)
         }
@@ -109,13 +112,15 @@ pub fn Settings.start(
 // `number` is the trial that she means, so that a `confirm` that came too late for one can't keep
 // the next. Returns that number.
 pub fn Settings.confirm(edit self, operator: Str, number: Int, now: Now) -> Int {
-  // **Confirming.** It works exactly for her own trial, in time, and keeps just what was live.
+  // **Confirming.** It works exactly for her own trial, in time and once the machine has accepted
+  // it, and keeps just what was live.
   claim succeeds
     == (old @trial is some(trial)
       and trial.version.number == number
       and trial.owner == operator
       and trial.run_id == now.run_id
-      and now.uptime < trial.ends)
+      and now.uptime < trial.ends
+      and (now.verdict is :not_needed or now.verdict == :accepted(number)))
   claim if succeeds {
     @trial is none and identical(@confirmed, (old self).live(now))
   }
@@ -123,6 +128,10 @@ pub fn Settings.confirm(edit self, operator: Str, number: Int, now: Now) -> Int 
   claim if fails { identical(self, old self) }
 
   trial = @running_trial(now) else fail refusal("no trial is running")
+  if not now.verdict.accepts(trial.version.number) {
+    fail refusal("trial {trial.version.number} is still being applied")
+  }
+
   if trial.owner != operator { fail refusal("only {trial.owner} can confirm this trial") }
   if trial.version.number != number {
     fail refusal(

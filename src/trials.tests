@@ -1,7 +1,9 @@
 import ./examples { draft_with, example_schema, place_of, tree_with }
 import ./refusal { Refusal }
 
-fn at(uptime: Duration, run_id: Str = "first") -> Now { Now { run_id, uptime } }
+fn at(uptime: Duration, run_id: Str = "first") -> Now {
+  Now { run_id, uptime, verdict: :not_needed }
+}
 
 const first_lines: [Str] = ["interface eth0", "system ssh interface eth0"]
 
@@ -39,6 +41,19 @@ test "only its owner confirms a trial, and only in time" {
   expect settings.confirm("ann", each(1, 3), at(101s)) fails Refusal { .. }
   expect settings.confirm("ann", 2, at(160s - 1us)) == 2
   expect settings.live(at(1h, "second")).tree.size == 3
+}
+
+test "a trial can be confirmed only once the machine has accepted that very one" {
+  var settings = on_trial()
+  waiting = Now { ..at(101s), verdict: each(:none_yet, :accepted(1), :rejected(1, "timed out")) }
+  expect settings.confirm("ann", 2, waiting) fails Refusal {
+    message: "trial 2 is still being applied",
+  }
+
+  rejected = Now { ..waiting, verdict: :rejected(2, "timed out") }
+  expect settings.live(rejected).tree.value == tree_with(first_lines)
+  expect settings.confirm("ann", 2, rejected) fails Refusal { message: "no trial is running" }
+  expect settings.confirm("ann", 2, Now { ..waiting, verdict: :accepted(2) }) == 2
 }
 
 test "there's one trial at a time, and a reverted one's number isn't used again" {

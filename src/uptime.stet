@@ -5,10 +5,19 @@ import codec
 // One run of the server, from a start to a stop.
 pub type Run { id: Text, began: MonotonicTime }
 
-pub data Now { run_id: Text, uptime: Duration }
+// What the machine made of the latest trial that it has answered for, in this run. It isn't saved,
+// so a trial that it rejects is over even if no write works.
+pub type Verdict = not_needed | none_yet | accepted(trial: Int) | rejected(trial: Int, why: Text)
+
+pub fn Verdict.accepts(self, trial: Int) -> Bool { self is :not_needed or self == :accepted(trial) }
+
+// All that a trial's standing depends on, apart from what's saved.
+pub data Now { run_id: Text, uptime: Duration, verdict: Verdict }
 
 pub fn Run.begin() -> Run {
   Run { id: codec.hex(Random.bytes(16)), began: Clock.monotonic() }
 }
 
-pub fn Run.now(self) -> Now { Now { run_id: @id, uptime: Clock.monotonic() - @began } }
+pub fn Run.now(self) -> Now {
+  Now { run_id: @id, uptime: Clock.monotonic() - @began, verdict: :not_needed }
+}
