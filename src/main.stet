@@ -1,4 +1,5 @@
 // TOKENS=NAME:TOKEN,… console --listen HOST:PORT --schema FILE [--data DIR]
+//   [--apply PROGRAM] [--apply-timeout TIME]
 //
 // An administration console whose settings undo themselves unless they're confirmed in time.
 // README.md lists the commands.
@@ -10,6 +11,9 @@ import tasks
 import server/config
 import server/listener
 import server/saved_state
+import ./applier
+import ./machine { Machine, Progress }
+import ./program { Program }
 import ./refusal { Refusal }
 import ./schema { Schema }
 import ./schema_file
@@ -21,9 +25,11 @@ import ./watchdog
 
 data Options is cli.Cli {
   listen: net.Address,  // where operators connect
-  schema: cli.File,     // the JSON file that describes the tree of settings
-  data: cli.File?,      // the folder that holds the settings and their history (data by default)
-}
+  schema: cli.File,  // the JSON file that describes the tree of settings
+  data: cli.File?,  // the folder that holds the settings and their history (data by default)
+  apply: cli.File?,  // the program that puts the live settings into effect
+  apply_timeout: Duration = 30s,  // how long each run of that program may take
+} where apply_timeout > 0s, "--apply-timeout has to be above zero"
 
 // Every change goes through `save_change`, and is asked for by a command or by the watchdog.
 // `attend` is the store's own upkeep.
@@ -40,6 +46,7 @@ claim never uses save_change except [Session.run_command, watchdog.record_lapsed
 claim never uses saved_state.Store except [
   talk.serve_operator,
   watchdog.record_lapsed_trials,
+  applier.apply_live_settings,
   saved_state.Database.attend,
 ]
 
@@ -53,8 +60,10 @@ fn main() {
   tokens = config.tokens_from_env("TOKENS")
   schema = load_schema(options.schema.path())
   folder: Path = options.data?.path() else "data"
-  with saved_state.Store = database.open_in(folder, store_options) {
-    database.upkeep().run(() => serve(options.listen, schema, tokens))
+  program = options.apply.map(file => Program { path: file.path(), timeout: options.apply_timeout })
+  with saved_state.Store = database.open_in(folder, store_options),
+      Machine = Progress(has_program: program is not none) {
+    database.upkeep().run(() => serve(options.listen, schema, tokens, program))
   }
 }
 
@@ -66,7 +75,7 @@ fn load_schema(file: Path) -> Schema {
   }
 }
 
-fn serve(address: net.Address, schema: Schema, tokens: config.Tokens) {
+fn serve(address: net.Address, schema: Schema, tokens: config.Tokens, program: Program?) {
   run = Run.begin()
   has_listened = listener.serve(
     address.host,
@@ -75,7 +84,14 @@ fn serve(address: net.Address, schema: Schema, tokens: config.Tokens) {
     port => Console.line("listening on {address.line_with_port(port)}"),
     connection => talk.handle_connection(edit connection, schema, run, tokens),
     talk.send_goodbye,
-    background: () => watchdog.record_lapsed_trials(run),
+    background: () => work_in_background(run, program),
   )
   if not has_listened { tasks.quit(1) }
+}
+
+fn work_in_background(run: Run, program: Program?) {
+  _ = tasks.all(
+    () => watchdog.record_lapsed_trials(run),
+    () => if program is some(given) { applier.apply_live_settings(given, run) },
+  )
 }

@@ -1,4 +1,5 @@
 // These tests run the real main on a simulated network, disk and clock.
+import exec { Script }
 import random
 import tasks
 import server/scenarios {
@@ -14,9 +15,12 @@ const greeting = "Confirm or Revert Console. Sign in with `login TOKEN`.\n[login
 
 fn token_of(operator: Str) -> Text { "{operator}-0123456789abcdef" }
 
-fn with_server(scenario: fn()) {
+fn with_server(scenario: fn()) { with_installed_server(true, scenario) }
+
+fn with_installed_server(autostart: Bool, scenario: fn()) {
   scenarios.run(
     main,
+    autostart,
     settings: [
       "--listen",
       "127.0.0.1:8090",
@@ -259,9 +263,7 @@ fn visit(line: Str) -> Text {
 }
 
 // Returns the history after trial 1, without its dates.
-fn later_history() -> List<Text> {
-  visit("history").lines()[2..].map(line => Text(line.cut(' ').1 else ""))
-}
+fn later_history() -> List<Text> { undated_history()[2..] }
 
 test "a trial's owner can confirm it from a new connection, and then it outlasts a power failure" {
   with_server(() => {
@@ -877,5 +879,127 @@ test "a shutdown doesn't wait for an idle client, and tells her" {
     elapsed_ms = checkpoint().at - since.at
     expect elapsed_ms < 1000
     expect send("ann", "") == "\nerror: the server is stopping\n"
+  })
+}
+
+// ## Applying the settings
+
+const program_path = "/opt/apply"
+const being_applied = "\nThe live settings are being applied."
+
+const succeeds_at_once = Script { steps: [:read_to_end] }
+const succeeds_in_10s = Script { steps: [:read_to_end, :sleep(10s)] }
+const exits_with_1 = Script { code: 1, steps: [:read_to_end] }
+const hangs = Script { steps: [:read_to_end, :sleep(24h)] }
+
+fn every_run(script: Script) { Exec.register(program_path, script) }
+
+fn next_run(script: Script) { Exec.register_once(program_path, script) }
+
+fn start_with_program(flags: [Text] = []) {
+  usual: List<Text> = ["--listen", "127.0.0.1:8090", "--schema", "schema.json"]
+  start(usual + ["--apply", program_path] + flags)
+  wait(100ms)
+}
+
+fn sign_in_to_edit(operator: Str) {
+  _ = sign_in(operator)
+  enter(operator, ["configure"])
+}
+
+// The first run has succeeded, and Ann is editing.
+fn with_program(scenario: fn()) {
+  with_installed_server(false, () => {
+    every_run(succeeds_at_once)
+    start_with_program()
+    sign_in_to_edit("ann")
+    scenario()
+  })
+}
+
+fn inputs() -> List<Text> { List.filled_by(Exec.calls.size, run => Exec.stdin_of(run)) }
+
+// Returns the hostname that each run was given, or `-` for an empty tree.
+fn hostnames_given() -> Text {
+  inputs()
+    .map(
+      input => input.replace(`{}`, "-").replace(`{"system":{"hostname":"`, "").replace(`"}}`, "")
+    )
+    .join(" ")
+}
+
+// Returns the reply to `trial`, if that comes within a second.
+fn try_hostname(name: Str, length: Str = "5m") -> Text {
+  _ = ask("ann", "set system hostname {name}")
+  ask("ann", "trial {length}")
+}
+
+fn confirm_hostname(name: Str) {
+  expect try_hostname(name).starts_with("Trial 1 is live.")
+  expect ask("ann", "confirm") == "Trial 1 is confirmed."
+}
+
+fn undated_history() -> List<Text> {
+  visit("history").lines().map(line => Text(line.cut(' ').1 else ""))
+}
+
+test "the program gets the whole tree at a start and for a trial, and no run for a confirm" {
+  with_program(() => {
+    tried = `{"interface":{"eth0":{"mtu":"1500"},"eth1":{}},"system":{"hostname":"it's a lab"}}`
+    enter("ann", ["set interface eth0 mtu 1500", "set interface eth1"])
+    expect try_hostname(`"it's a lab"`)
+      == "Trial 1 is live. It will be reverted unless you confirm it within 5m0s."
+    expect inputs() == [`{}`, tried]
+
+    expect ask("ann", "confirm") == "Trial 1 is confirmed."
+    wait(6m)
+    expect inputs() == [`{}`, tried] and visit("status").ends_with("trial 1 confirmed by ann")
+    start_with_program(["--schema", each("schema.json", "smaller.json")])
+    expect inputs() == [`{}`, tried, tried]
+  })
+}
+
+test "the machine gets the confirmed settings back at the deadline, even if no write works" {
+  with_program(() => {
+    confirm_hostname("a")
+    _ = try_hostname("b", "2s")
+    close("ann")
+    set_disk_fault(each(:ok, :full))
+    wait(1_800ms)
+    expect hostnames_given() == "- a b"
+    wait(200ms)
+    expect hostnames_given() == "- a b a"
+
+    set_disk_fault(:ok)
+    wait(10s)
+    sign_in_to_edit("ann")
+    enter("ann", ["set system ssh interface eth9"])
+    expect ask("ann", "trial 5m").ends_with("which doesn't exist")
+    expect hostnames_given() == "- a b a"
+  })
+}
+
+test "neither listening nor a revert waits for the confirmed settings to be applied" {
+  with_installed_server(false, () => {
+    every_run(succeeds_in_10s)
+    start_with_program()
+    expect sign_in("ann").ends_with("No trial is running.{being_applied}")
+    wait(10s)
+    expect ask("ann", "status") == "No trial is running."
+
+    enter("ann", ["configure"])
+    next_run(succeeds_at_once)
+    _ = try_hostname("a")
+    expect ask("ann", "revert\nstatus").ends_with("ann asked for that{being_applied}")
+    expect hostnames_given() == "- a -"
+  })
+}
+
+test "the server doesn't start with a timeout that isn't above zero" {
+  with_installed_server(false, () => {
+    flags = "--apply {program_path} --apply-timeout={each("0s", "-1s", "soon")}"
+    since = checkpoint()
+    expect run_command("--listen 127.0.0.1:8090 --schema schema.json {flags}").exit_code == 2
+    expect since.was_logged("--apply-timeout") and inputs().is_empty()
   })
 }

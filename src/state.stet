@@ -4,6 +4,7 @@ import server/saved_state
 import server/store
 import ./draft { Draft }
 import ./history { Event, Reason }
+import ./machine { Machine }
 import ./refusal { refusal }
 import ./review
 import ./schema { Schema }
@@ -101,16 +102,18 @@ pub fn save_change(run: Run, request: Request) -> Int {
   claim never uses State.record except [State.apply]
   claim never uses State.set_settings except [State.apply]
 
+  // A trial's verdict is final, so one that comes during the wait for a turn can't undo this one.
+  verdict = Machine.verdict()
   database.change(rules.no_caller(), (state, tx) => {
     // The time is read inside the change, so that waiting for a turn can't make a late one count.
-    claim before State.apply(now: now) { last Run.now returned read_now and read_now == now }
+    claim before State.apply(now: now) { last Run.now_with returned read_now and read_now == now }
 
     // What's applied is what was asked for, once.
     claim before State.apply(request: applied) { identical(applied, request) }
     claim State.apply.calls.size == 1
 
     if request.may_use_reserve() { tx.allow_when_full() }
-    state.apply(request, run.now(), tx.now)
+    state.apply(request, run.now_with(verdict), tx.now)
     state.settings().latest_trial_number()
   })
 }

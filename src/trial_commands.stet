@@ -2,6 +2,7 @@
 import error
 import time
 import ./draft { Draft }
+import ./machine { Machine }
 import ./refusal { refusal, Refusal }
 import ./schema { Schema }
 import ./state { save_change, Proposal, Request, State }
@@ -51,15 +52,18 @@ fn save(run: Run, request: Request) -> Int {
 }
 
 pub fn status(state: State, now: Now) -> Text {
-  trial = state.settings().running_trial(now) else return no_trial(state)
+  warning = Machine.warning(state.settings().revision(now))
+  trial = state.settings().running_trial(now) else return no_trial(state) + warning
   "{time_left(trial, now)}:\n"
     + tree.differences(state.settings().confirmed.tree.value, trial.version.tree.value)
+    + warning
 }
 
 // This is short whatever the trial changes, since it comes before she can confirm or revert.
 pub fn brief_status(state: State, now: Now) -> Text {
-  trial = state.settings().running_trial(now) else return no_trial(state)
-  "{time_left(trial, now)}. `status` lists what it changes.\n"
+  warning = Machine.warning(state.settings().revision(now))
+  trial = state.settings().running_trial(now) else return no_trial(state) + warning
+  "{time_left(trial, now)}. `status` lists what it changes.\n{warning}"
 }
 
 fn no_trial(state: State) -> Text {

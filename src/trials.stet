@@ -49,11 +49,6 @@ pub fn Settings.running_trial(self, now: Now) -> read Trial? {
   if @trial is some(trial) and trial.lapse(now) is none { trial } else { none }
 }
 
-pub fn Settings.time_to_lapse(self, now: Now) -> Duration {
-  trial = @trial else return forever
-  if trial.lapse(now) is none { trial.ends - now.uptime } else { 0s }
-}
-
 pub fn Settings.live(self, now: Now) -> Version {
   claim tree.has_every_target(result.tree.value)
   claim if @trial is none { identical(result, @confirmed) }

@@ -1,6 +1,7 @@
 // The time by which trials are measured. It isn't the date, because a trial may be the very thing
 // that sets the machine's date wrong, and that mustn't make it last longer.
 import codec
+import ./machine { Machine }
 
 // One run of the server, from a start to a stop.
 pub type Run { id: Text, began: MonotonicTime }
@@ -18,6 +19,9 @@ pub fn Run.begin() -> Run {
   Run { id: codec.hex(Random.bytes(16)), began: Clock.monotonic() }
 }
 
-pub fn Run.now(self) -> Now {
-  Now { run_id: @id, uptime: Clock.monotonic() - @began, verdict: :not_needed }
+pub fn Run.now(self) -> Now { @now_with(Machine.verdict()) }
+
+// This is for a change to the store, which can read the clock but can't ask for the verdict.
+pub fn Run.now_with(self, verdict: Verdict) -> Now {
+  Now { run_id: @id, uptime: Clock.monotonic() - @began, verdict }
 }

@@ -1,8 +1,9 @@
-// Records each trial that runs out of time or is cut short by a restart. Such a trial has already
-// stopped being live, so a full disk delays only the record.
+// Records each trial that runs out of time, is rejected by the machine or is cut short by a
+// restart. Such a trial has already stopped being live, so a full disk delays only the record.
 import tasks
-import ./state { database, save_change }
+import ./state { save_change }
 import ./uptime { Run }
+import ./waiting { wait_until }
 
 const retry_delay = 5s
 
@@ -11,21 +12,14 @@ pub fn record_lapsed_trials(run: Run) {
   claim never uses network
 
   while not tasks.is_canceled() {
-    wait_or_record(run) catch e {
+    wait_and_record(run) catch e {
       Log.line("can't record the end of a trial yet: {e}")
       _ = tasks.sleep(retry_delay)
     }
   }
 }
 
-fn wait_or_record(run: Run) {
-  (event_count, time_left) =
-    database.state().read(state => (state.event_count, state.settings().time_to_lapse(run.now())))
-  if time_left > 0s {
-    news = database.watch(state => state.event_count != event_count)
-    _ = news.key.wait_until(time_left, () => news.is_due())
-    return
-  }
-
-  _ = save_change(run, :record_lapse)
+fn wait_and_record(run: Run) {
+  wait_until(run, (settings, now) => settings.trial?.lapse(now) is not none)
+  if not tasks.is_canceled() { _ = save_change(run, :record_lapse) }
 }

@@ -1,0 +1,68 @@
+// What the machine has been given in this run of the server, and what it has to be given next.
+// None of it is saved, since each start gives it the confirmed settings afresh.
+import tasks
+import ./program { Outcome }
+import ./tree { Tree }
+import ./trials { Revision, Settings }
+import ./uptime { Now, Verdict }
+
+pub shared port Machine = Progress { verdict, next_job, begin_run, end_run, warning }
+
+default Machine = Progress(has_program: false)
+
+pub const run_ended = tasks.Notify.new()
+
+// What one run of the program is to apply.
+pub data Job { revision: Revision, tree: Frozen<Tree>, is_trial: Bool }
+
+pub type Progress {
+  latest_verdict: Verdict,
+  given: Revision? = none,  // The latest run's. A revert makes a new one, and a confirm doesn't.
+  is_running: Bool = false,
+}
+
+pub fn Progress.new(has_program: Bool) -> Progress {
+  Progress { latest_verdict: if has_program { :none_yet } else { :not_needed } }
+}
+
+fn Progress.verdict(self) -> Verdict { @latest_verdict }
+
+// Returns the run that's due, if one is.
+fn Progress.next_job(self, settings: Settings, now: Now) -> Job? {
+  live = settings.revision(now)
+  if @given == live { return none }
+  if settings.running_trial(now) is none { return restoring(settings, live) }
+
+  // However soon a trial follows a start or a revert, the confirmed settings get their run first.
+  before = Revision { trial_count: live.trial_count - 1, version_number: settings.confirmed.number }
+  if @given != before { return restoring(settings, before) }
+  Job { revision: live, tree: settings.live(now).tree, is_trial: true }
+}
+
+fn restoring(settings: Settings, revision: Revision) -> Job {
+  Job { revision, tree: settings.confirmed.tree, is_trial: false }
+}
+
+fn Progress.begin_run(edit self, job: Job) {
+  @given = job.revision
+  @is_running = true
+}
+
+fn Progress.end_run(edit self, job: Job, outcome: Outcome) {
+  @is_running = false
+  if job.is_trial {
+    match outcome {
+      :accepted => @latest_verdict = :accepted(job.revision.version_number)
+      :failed(why) => @latest_verdict = :rejected(job.revision.version_number, why)
+      :stopped => {}
+    }
+  }
+
+  run_ended.wake_all()
+}
+
+// Returns the line that ends `status` and the greeting, unless there's nothing to say.
+fn Progress.warning(self, live: Revision) -> Text {
+  if @latest_verdict is :not_needed { return "" }
+  if @is_running or @given != live { "The live settings are being applied.\n" } else { "" }
+}
