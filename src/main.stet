@@ -40,7 +40,7 @@ claim never uses saved_state.Store except [
   saved_state.Database.attend,
 ]
 
-claim never uses save_change except [Session.run_command, watchdog.record_lapsed_trials]
+claim never uses save_change except [Session.run_command, watchdog.record_lapse]
 
 // **Signing in.** Only a connection that has signed in can read the store, or cause a change.
 claim never uses saved_state.Store except [

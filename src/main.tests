@@ -1003,3 +1003,90 @@ test "the server doesn't start with a timeout that isn't above zero" {
     expect since.was_logged("--apply-timeout") and inputs().is_empty()
   })
 }
+
+test "a trial is answered once its run has ended, but its time counts from when it was saved" {
+  with_program(() => {
+    next_run(succeeds_in_10s)
+    expect ask("ann", "set system hostname a\ndiff\ntrial 1m\nshow") == "+ system hostname a"
+    wait(9s)
+    expect visit("status").ends_with("+ system hostname a{being_applied}")
+    expect send("ann", "").starts_with("Trial 1 is live.")
+    expect visit("status")
+      == "Trial 1 is live, and ann has 50s left to confirm it:\n+ system hostname a"
+  })
+}
+
+test "a trial whose run fails is reverted at once, and can be recalled" {
+  with_program(() => {
+    next_run(Script { code: 3, steps: [:read_to_end, :stderr("checking\nno such host\n")] })
+    expect try_hostname("bad").lines()[0]
+      == "error: trial 1 couldn't be applied: exit code 3: no such host"
+    expect hostnames_given() == "- bad -"
+    expect undated_history() == [
+      "trial 1 started by ann, for 5m0s",
+      "trial 1 reverted: it couldn't be applied: exit code 3: no such host",
+    ]
+    expect ask("ann", "recall") == "+ system hostname bad"
+  })
+}
+
+test "a failed trial is undone though no write works, and its true reason is recorded later" {
+  with_program(() => {
+    next_run(Script { code: 1, steps: [:read_to_end, :sleep(1_500ms)] })
+    expect try_hostname("bad", "10s") == ""
+    set_disk_fault(:full)
+    expect send("ann", "") == "error: trial 1 couldn't be applied: exit code 1\n[edit] "
+    expect hostnames_given() == "- bad -" and visit("show") == "Nothing is set."
+
+    wait(1m)
+    set_disk_fault(:ok)
+    wait(10s)
+    expect undated_history()[1..] == ["trial 1 reverted: it couldn't be applied: exit code 1"]
+    expect hostnames_given() == "- bad -"
+  })
+}
+
+test "while a trial's run hangs, she can sign in and revert it, but not confirm it" {
+  with_program(() => {
+    next_run(Script { ..hangs, ignores_signals: true })
+    expect try_hostname("slow") == ""
+    expect sign_in_on("again", "ann").ends_with(being_applied)
+    expect ask("again", "confirm") == "error: trial 1 is still being applied"
+    expect ask("again", "revert") == "Trial 1 is reverted."
+    expect send("ann", "") == "error: trial 1 was reverted before it was applied\n[edit] "
+
+    // Her next trial is saved before the hung run is killed, and waits for the restoring too.
+    expect hostnames_given() == "- slow"
+    expect try_hostname("next").starts_with("Trial 2 is live.")
+    expect hostnames_given() == "- slow - next"
+  })
+}
+
+test "a hung run is ended by its timeout or its trial's deadline, whichever is first" {
+  with_installed_server(false, () => {
+    every_run(succeeds_at_once)
+    start_with_program(["--apply-timeout", "3s"])
+    sign_in_to_edit("ann")
+    next_run(hangs)
+    expect try_hostname("slow") == ""
+    wait(2s)
+    expect send("ann", "").starts_with("error: trial 1 couldn't be applied: timed out\n")
+
+    next_run(hangs)
+    _ = ask("ann", "recall\ntrial 1s")
+    expect send("ann", "").starts_with("error: trial 2 was reverted before it was applied\n")
+    expect undated_history().last() == "trial 2 reverted: it wasn't confirmed in time"
+    expect hostnames_given() == "- slow - slow -"
+  })
+}
+
+test "a trial that ends while it waits for its turn is never run" {
+  with_installed_server(false, () => {
+    every_run(succeeds_in_10s)
+    start_with_program()
+    sign_in_to_edit("ann")
+    expect try_hostname("a", "500ms").starts_with("error: trial 1 was reverted before")
+    wait(1m)
+    expect hostnames_given() == "- -"
+  })
+}

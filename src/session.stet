@@ -10,7 +10,7 @@ import ./review
 import ./schema { Schema }
 import ./state { database, save_change, State }
 import ./tree { Place, Tree }
-import ./trial_commands
+import ./trial_commands { StartedTrial }
 import ./trials { Revision }
 import ./uptime { Now, Run }
 
@@ -27,6 +27,7 @@ pub type Session {
   // The trial that her `confirm` means: the latest as of when she signed in, started one or asked
   // for `status`. A notice doesn't count, since it can cross with a line that she has already sent.
   known_trial: Int,
+  unanswered_trial: StartedTrial? = none,
   pub readonly has_quit: Bool = false,
 }
   claim every method { @operator == old @operator }
@@ -60,6 +61,10 @@ pub fn Session.take_notices(edit self) -> Text {
   @events_seen = state.event_count
   events.map(event => "* {event.line()}\n").join("")
 }
+
+// Returns the trial that her last line started, if its reply has to wait for the machine. That wait
+// can't be in `respond`, which holds the saved state.
+pub fn Session.take_unanswered_trial(edit self) -> StartedTrial? { @unanswered_trial.take() }
 
 pub fn Session.prompt(self) -> Text {
   match @mode {
@@ -216,10 +221,12 @@ fn Session.diff(edit self, live: Tree, revision: Revision) -> Text {
 
 fn Session.start_trial(edit self, schema: Schema, run: Run, operands: [Text]) -> Text {
   [length] = operands else fail wrong_usage(:trial)
-  (number, reply) = trial_commands.start(schema, run, @operator, @draft, @reviewed, length)
-  @known_trial = number
+  started = trial_commands.start(schema, run, @operator, @draft, @reviewed, length)
+  @known_trial = started.number
   @draft = Draft()
-  reply
+  if run.now().verdict is :not_needed { return started.usual_reply() }
+  @unanswered_trial = started
+  ""
 }
 
 fn Session.recall(edit self, live: Tree, revision: Revision, take reverted: Draft?) -> Text {

@@ -59,6 +59,10 @@ fn serve_operator(edit connection: listener.Connection, schema: Schema, run: Run
     connection.send(session.take_notices() + session.prompt())
     line = wait_for_line(edit connection, edit session)
     connection.send(session.respond(schema, run, line))
+    if session.take_unanswered_trial() is some(trial) {
+      connection.flush()  // The replies to her earlier lines needn't wait too.
+      connection.send(trial.wait_for_reply(run))
+    }
   }
 }
 

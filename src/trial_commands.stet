@@ -9,8 +9,11 @@ import ./state { save_change, Proposal, Request, State }
 import ./tree
 import ./trials { Revision, Trial }
 import ./uptime { Now, Run }
+import ./waiting { wait_until }
+import ./watchdog
 
-// Returns the trial's number, and the reply.
+pub data StartedTrial { number: Int, length: Duration }
+
 pub fn start(
   schema: Schema,
   run: Run,
@@ -18,12 +21,35 @@ pub fn start(
   draft: Draft,
   reviewed: Revision?,
   length_word: Str,
-) -> (Int, Text) {
+) -> StartedTrial {
   length = time.parse_duration(length_word) else fail bad_length()
   if length <= 0s { fail bad_length() }
   number = save(run, :start(Proposal { schema, draft, reviewed, operator, length }))
-  limit = time.format_duration(length)
-  (number, "Trial {number} is live. It will be reverted unless you confirm it within {limit}.\n")
+  StartedTrial { number, length }
+}
+
+pub fn StartedTrial.usual_reply(self) -> Text {
+  limit = time.format_duration(@length)
+  "Trial {@number} is live. It will be reverted unless you confirm it within {limit}.\n"
+}
+
+// Waits until the machine has accepted the trial or the trial is over, and returns the reply.
+pub fn StartedTrial.wait_for_reply(self, run: Run) -> Text {
+  wait_until(run, (settings, now) => {
+    now.verdict.accepts(@number) or settings.running_trial(now)?.version.number != @number
+  })
+
+  verdict = Machine.verdict()
+  if verdict.accepts(@number) { return @usual_reply() }
+
+  // The history has the trial's end before she hears of it, unless no write works. Then the
+  // watchdog logs that, and keeps trying.
+  watchdog.record_lapse(run) catch _ {}
+  if verdict is :rejected(trial, why) and trial == @number {
+    return "error: trial {@number} couldn't be applied: {why}\n"
+  }
+
+  "error: trial {@number} was reverted before it was applied\n"
 }
 
 fn bad_length() -> Refusal {

@@ -21,5 +21,11 @@ pub fn record_lapsed_trials(run: Run) {
 
 fn wait_and_record(run: Run) {
   wait_until(run, (settings, now) => settings.trial?.lapse(now) is not none)
-  if not tasks.is_canceled() { _ = save_change(run, :record_lapse) }
+  if not tasks.is_canceled() { record_lapse(run) }
+}
+
+pub fn record_lapse(run: Run) {
+  claim before save_change(_, request) { request is :record_lapse }
+
+  _ = save_change(run, :record_lapse)
 }
