@@ -12,7 +12,9 @@ pub fn apply_live_settings(program: Program, run: Run) {
     if Machine.next_job(database.state().settings(), run.now()) is some(job) {
       carry_out(program, run, job)
     } else {
-      wait_until(run, (settings, now) => Machine.next_job(settings, now) is not none)
+      tasks.limit_waits(Machine.time_to_retry(run.now()), () => {
+        wait_until(run, (settings, now) => Machine.next_job(settings, now) is not none)
+      })
     }
   }
 }
@@ -20,7 +22,7 @@ pub fn apply_live_settings(program: Program, run: Run) {
 fn carry_out(program: Program, run: Run, job: Job) {
   Machine.begin_run(job)
   outcome = if job.is_trial { run_trial(program, run, job) } else { program.run(job.tree.value) }
-  Machine.end_run(job, outcome)
+  Machine.end_run(job, outcome, run.now())
 }
 
 // The run is stopped when its trial ends, and counts for nothing after that.

@@ -6,19 +6,24 @@ import ./tree { Tree }
 import ./trials { Revision, Settings }
 import ./uptime { Now, Verdict }
 
-pub shared port Machine = Progress { verdict, next_job, begin_run, end_run, warning }
+pub shared port Machine = Progress { verdict, next_job, time_to_retry, begin_run, end_run, warning }
 
 default Machine = Progress(has_program: false)
 
 pub const run_ended = tasks.Notify.new()
 
+const retry_delay = 5s
+
 // What one run of the program is to apply.
 pub data Job { revision: Revision, tree: Frozen<Tree>, is_trial: Bool }
+
+data Failure { why: Text, retry_at: Duration }
 
 pub type Progress {
   latest_verdict: Verdict,
   given: Revision? = none,  // The latest run's. A revert makes a new one, and a confirm doesn't.
   is_running: Bool = false,
+  failure: Failure? = none,  // The latest failure to restore, until a run succeeds.
 }
 
 pub fn Progress.new(has_program: Bool) -> Progress {
@@ -30,13 +35,24 @@ fn Progress.verdict(self) -> Verdict { @latest_verdict }
 // Returns the run that's due, if one is.
 fn Progress.next_job(self, settings: Settings, now: Now) -> Job? {
   live = settings.revision(now)
+  if settings.running_trial(now) is none {
+    return if @given != live or @time_to_retry(now) <= 0s {
+      restoring(settings, live)
+    } else {
+      none
+    }
+  }
+
   if @given == live { return none }
-  if settings.running_trial(now) is none { return restoring(settings, live) }
 
   // However soon a trial follows a start or a revert, the confirmed settings get their run first.
   before = Revision { trial_count: live.trial_count - 1, version_number: settings.confirmed.number }
   if @given != before { return restoring(settings, before) }
   Job { revision: live, tree: settings.live(now).tree, is_trial: true }
+}
+
+fn Progress.time_to_retry(self, now: Now) -> Duration {
+  if @failure is some(failure) { failure.retry_at - now.uptime } else { forever }
 }
 
 fn restoring(settings: Settings, revision: Revision) -> Job {
@@ -48,14 +64,17 @@ fn Progress.begin_run(edit self, job: Job) {
   @is_running = true
 }
 
-fn Progress.end_run(edit self, job: Job, outcome: Outcome) {
+fn Progress.end_run(edit self, job: Job, outcome: Outcome, now: Now) {
   @is_running = false
-  if job.is_trial {
-    match outcome {
-      :accepted => @latest_verdict = :accepted(job.revision.version_number)
-      :failed(why) => @latest_verdict = :rejected(job.revision.version_number, why)
-      :stopped => {}
+  number = job.revision.version_number
+  match outcome {
+    :accepted => {
+      @failure = none
+      if job.is_trial { @latest_verdict = :accepted(number) }
     }
+    :failed(why) if job.is_trial => @latest_verdict = :rejected(number, why)
+    :failed(why) => @failure = Failure { why, retry_at: now.uptime + retry_delay }
+    :stopped => {}
   }
 
   run_ended.wake_all()
@@ -64,5 +83,9 @@ fn Progress.end_run(edit self, job: Job, outcome: Outcome) {
 // Returns the line that ends `status` and the greeting, unless there's nothing to say.
 fn Progress.warning(self, live: Revision) -> Text {
   if @latest_verdict is :not_needed { return "" }
+  if @failure is some(failure) {
+    return "The machine may not have the live settings: {failure.why}\n"
+  }
+
   if @is_running or @given != live { "The live settings are being applied.\n" } else { "" }
 }

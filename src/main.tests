@@ -1090,3 +1090,65 @@ test "a trial that ends while it waits for its turn is never run" {
     expect hostnames_given() == "- -"
   })
 }
+
+const may_not_have = "\nThe machine may not have the live settings:"
+
+// Trial 1 has just been reverted, and the program has begun to fail.
+fn fail_to_restore() {
+  expect try_hostname("a").starts_with("Trial 1 is live.")
+  every_run(exits_with_1)
+  expect ask("ann", "revert").lines()[0] == "Trial 1 is reverted."
+}
+
+test "restoring is tried every five seconds until it works, and status warns until then" {
+  with_program(() => {
+    fail_to_restore()
+    expect ask("ann", "show") == "Nothing is set."
+    wait(12s)
+    expect hostnames_given() == "- a - - -"
+    expect ask("ann", "status").ends_with("{may_not_have} exit code 1")
+
+    every_run(succeeds_in_10s)
+    wait(5s)
+    expect hostnames_given() == "- a - - - -"
+    expect ask("ann", "status").ends_with("{may_not_have} exit code 1")
+    wait(1m)
+    expect not ask("ann", "status").contains("live settings")
+    expect hostnames_given() == "- a - - - -"
+  })
+}
+
+test "a retry comes five seconds after a run ends, and status has the latest reason" {
+  with_program(() => {
+    fail_to_restore()
+    every_run(hangs)
+    wait(39s)
+    expect hostnames_given() == "- a - -" and visit("status").ends_with("{may_not_have} timed out")
+    wait(1s)
+    expect hostnames_given() == "- a - - -"
+  })
+}
+
+test "a new trial waits for a retry that's under way, and ends the retries" {
+  with_program(() => {
+    fail_to_restore()
+    next_run(Script { ..succeeds_in_10s, code: 1 })
+    every_run(succeeds_at_once)
+    wait(6s)
+    expect try_hostname("mended") == "" and hostnames_given() == "- a - -"
+    wait(1m)
+    expect send("ann", "").starts_with("Trial 2 is live.")
+    expect hostnames_given() == "- a - - mended"
+    expect ask("ann", "status").ends_with("+ system hostname mended")
+  })
+}
+
+test "the server listens though the program doesn't exist" {
+  with_installed_server(false, () => {
+    Exec.only_scripts = true
+    start_with_program()
+    expect sign_in("ann").ends_with("{may_not_have} couldn't be started")
+    enter("ann", ["configure"])
+    expect try_hostname("a").lines()[0] == "error: trial 1 couldn't be applied: couldn't be started"
+  })
+}
