@@ -1,12 +1,22 @@
 // What the machine has been given in this run of the server, and what it has to be given next.
 // None of it is saved, since each start gives it the confirmed settings afresh.
 import tasks
+import ./history { RestoreReport }
 import ./program { Outcome }
 import ./tree { Tree }
 import ./trials { Revision, Settings }
 import ./uptime { Now, Verdict }
 
-pub shared port Machine = Progress { verdict, next_job, time_to_retry, begin_run, end_run, warning }
+pub shared port Machine = Progress {
+  verdict,
+  next_job,
+  time_to_retry,
+  begin_run,
+  end_run,
+  warning,
+  next_report,
+  drop_report,
+}
 
 default Machine = Progress(has_program: false)
 
@@ -23,7 +33,8 @@ pub type Progress {
   latest_verdict: Verdict,
   given: Revision? = none,  // The latest run's. A revert makes a new one, and a confirm doesn't.
   is_running: Bool = false,
-  failure: Failure? = none,  // The latest failure to restore, until a run succeeds.
+  failure: Failure? = none,                 // The latest failure to restore, until a run succeeds.
+  reports: Deque<RestoreReport> = Deque(),  // The history doesn't have these yet.
 }
 
 pub fn Progress.new(has_program: Bool) -> Progress {
@@ -66,6 +77,11 @@ fn Progress.begin_run(edit self, job: Job) {
 
 fn Progress.end_run(edit self, job: Job, outcome: Outcome, now: Now) {
   @is_running = false
+  if not job.is_trial {
+    if outcome is :failed(why) and @failure is none { @reports.push_back(:failed(why)) }
+    if outcome is :accepted and @failure is not none { @reports.push_back(:worked) }
+  }
+
   number = job.revision.version_number
   match outcome {
     :accepted => {
@@ -79,6 +95,10 @@ fn Progress.end_run(edit self, job: Job, outcome: Outcome, now: Now) {
 
   run_ended.wake_all()
 }
+
+fn Progress.next_report(self) -> RestoreReport? { try @reports.first() }
+
+fn Progress.drop_report(edit self) { _ = @reports.pop_front() }
 
 // Returns the line that ends `status` and the greeting, unless there's nothing to say.
 fn Progress.warning(self, live: Revision) -> Text {

@@ -40,12 +40,16 @@ claim never uses saved_state.Store except [
   saved_state.Database.attend,
 ]
 
-claim never uses save_change except [Session.run_command, watchdog.record_lapse]
+claim never uses save_change except [
+  Session.run_command,
+  watchdog.record_lapse,
+  watchdog.keep_records,
+]
 
 // **Signing in.** Only a connection that has signed in can read the store, or cause a change.
 claim never uses saved_state.Store except [
   talk.serve_operator,
-  watchdog.record_lapsed_trials,
+  watchdog.keep_records,
   applier.apply_live_settings,
   saved_state.Database.attend,
 ]
@@ -91,7 +95,7 @@ fn serve(address: net.Address, schema: Schema, tokens: config.Tokens, program: P
 
 fn work_in_background(run: Run, program: Program?) {
   _ = tasks.all(
-    () => watchdog.record_lapsed_trials(run),
+    () => watchdog.keep_records(run),
     () => if program is some(given) { applier.apply_live_settings(given, run) },
   )
 }

@@ -1152,3 +1152,57 @@ test "the server listens though the program doesn't exist" {
     expect try_hostname("a").lines()[0] == "error: trial 1 couldn't be applied: couldn't be started"
   })
 }
+
+const not_restored = "confirmed settings couldn't be applied: exit code 1"
+const restored = "confirmed settings were applied after all"
+
+test "the history and every operator get the first failure to restore, and the retry that works" {
+  with_program(() => {
+    _ = sign_in_on("watcher", each("ann", "bo"))
+    fail_to_restore()
+    wait(12s)
+    expect later_history() == [not_restored]
+    expect send("watcher", "").ends_with("Z {not_restored}\n[view] ")
+
+    use_up_free_space()
+    every_run(succeeds_at_once)
+    wait(5s)
+    expect later_history() == [not_restored, restored]
+    for connection in ["ann", "watcher"] { expect send(connection, "").contains("Z {restored}\n") }
+  })
+}
+
+test "a trial that works ends a row of failures, and one that fails doesn't" {
+  with_program(() => {
+    fail_to_restore()
+    expect try_hostname("b").starts_with("error: trial 2 couldn't be applied")
+    next_run(succeeds_at_once)
+    expect try_hostname("c").starts_with("Trial 3 is live.")
+    _ = ask("ann", "revert")
+    expect later_history() == [
+      not_restored,
+      "trial 2 started by ann, for 5m0s",
+      "trial 2 reverted: it couldn't be applied: exit code 1",
+      "trial 3 started by ann, for 5m0s",
+      "trial 3 reverted: ann asked for that",
+      not_restored,
+    ]
+  })
+}
+
+test "the retries go on while no write works, and the history catches up in order" {
+  with_program(() => {
+    _ = try_hostname("a", "2s")
+    every_run(exits_with_1)
+    set_disk_fault(each(:full, :error))
+    wait(10s)
+    every_run(succeeds_at_once)
+    wait(10s)
+    expect hostnames_given() == "- a - - -"
+
+    set_disk_fault(:ok)
+    wait(10s)
+    expect undated_history()[1..]
+      == ["trial 1 reverted: it wasn't confirmed in time", not_restored, restored]
+  })
+}

@@ -165,7 +165,7 @@ fn Session.run_command(
       :confirm(by, trial) =>
         command is :confirm and by == old @operator and trial == old @known_trial
       :revert(by) => command is :revert and by == old @operator
-      :record_lapse => false
+      :record_lapse | :record_report(_) => false
     }
   }
 

@@ -3,7 +3,7 @@ import server/rules
 import server/saved_state
 import server/store
 import ./draft { Draft }
-import ./history { Event, Reason }
+import ./history { Event, Reason, RestoreReport }
 import ./machine { Machine }
 import ./refusal { refusal }
 import ./review
@@ -91,10 +91,16 @@ pub data Proposal {
   length: Duration,
 }
 
-pub type Request = start(Proposal) | confirm(by: Str, trial: Int) | revert(by: Str) | record_lapse
+pub type Request =
+  | start(Proposal)
+  | confirm(by: Str, trial: Int)
+  | revert(by: Str)
+  | record_lapse
+  | record_report(RestoreReport)
 
-// Undoing a trial has to work even when the disk is full or memory is short.
-fn Request.may_use_reserve(self) -> Bool { self is :revert(_) | :record_lapse }
+// Undoing a trial has to work even when the disk is full or memory is short, and so does telling
+// the operators that it didn't reach the machine.
+fn Request.may_use_reserve(self) -> Bool { self is :revert(_) | :record_lapse | :record_report(_) }
 
 // Every change is saved through here. Returns the latest trial's number, once that's on disk.
 pub fn save_change(run: Run, request: Request) -> Int {
@@ -123,7 +129,8 @@ pub fn save_change(run: Run, request: Request) -> Int {
 fn State.apply(edit self, request: Request, now: Now, at: Moment) {
   spec earlier = (old self).settings()
   spec was_running = earlier.trial is some(trial) and is_running(trial, now)
-  spec is_left_alone = earlier.trial is none or (was_running and request is :record_lapse)
+  spec is_left_alone =
+    earlier.trial is none or (was_running and request is :record_lapse | :record_report(_))
   claim @settings().follows(earlier)
 
   // **Confirming.** It works exactly for the trial that she means, if that's her own, in time and
@@ -145,7 +152,7 @@ fn State.apply(edit self, request: Request, now: Now, at: Moment) {
   // **Restoring.** A running trial can always be reverted, and one that's over can always be
   // cleared away. A trial that stays keeps its tree and its deadline.
   claim if request is :revert(_) { succeeds == was_running }
-  claim if request is :record_lapse { succeeds }
+  claim if request is :record_lapse | :record_report(_) { succeeds }
   claim if succeeds and request is not :start(_) {
     if is_left_alone {
       identical(@settings().trial, earlier.trial)
@@ -168,11 +175,12 @@ fn State.apply(edit self, request: Request, now: Now, at: Moment) {
       and is_trial_of(trial, proposal, earlier.confirmed.tree.value, now)
   }
 
-  // **The history.** It gets one event for a trial's end and one for a start, and each is true.
+  // **The history.** It gets one event for a trial's end and one for a start or a report, and each
+  // is true.
   claim if succeeds {
     endings = if is_left_alone { 0 } else { 1 }
-    starts = if request is :start(_) { 1 } else { 0 }
-    @event_count == old @event_count + endings + starts
+    others = if request is :start(_) | :record_report(_) { 1 } else { 0 }
+    @event_count == old @event_count + endings + others
   }
 
   claim if succeeds and not is_left_alone and earlier.trial is some(trial) {
@@ -190,12 +198,20 @@ fn State.apply(edit self, request: Request, now: Now, at: Moment) {
       and length == proposal.length
   }
 
+  claim if request is :record_report(report) {
+    @events.row(@event_count) is some(event)
+      and event.at == at
+      and event.action == :restoring(report)
+  }
+
   @revert_if_lapsed(now, at)
   match request {
     :start(proposal) => @start_trial(proposal, now, at)
     :confirm(operator, number) => @confirm_trial(operator, number, now, at)
     :revert(operator) => @revert_trial(:requested(operator), at)
     :record_lapse => {}
+    :record_report(report) =>
+      @record(Event { at, trial: @settings().latest_trial_number(), action: :restoring(report) })
   }
 }
 
@@ -279,6 +295,6 @@ spec fn is_true_ending(event: Event, trial: Trial, request: Request, now: Now) -
       trial.run_id == now.run_id and now.uptime >= trial.ends and not is_rejected(trial, now)
     :reverted(:restarted) => trial.run_id != now.run_id
     :reverted(:rejected(why)) => now.verdict == :rejected(trial.version.number, why)
-    :started(_, _) => false
+    :started(_, _) | :restoring(_) => false
   }
 }

@@ -1,27 +1,49 @@
 // Records each trial that runs out of time, is rejected by the machine or is cut short by a
 // restart. Such a trial has already stopped being live, so a full disk delays only the record.
+// It also records the reports about restoring, so that the program's runs never wait for the disk.
 import tasks
-import ./state { save_change }
-import ./uptime { Run }
+import ./machine { Machine }
+import ./state { database, save_change }
+import ./trials { Settings }
+import ./uptime { Now, Run }
 import ./waiting { wait_until }
 
 const retry_delay = 5s
 
-pub fn record_lapsed_trials(run: Run) {
-  claim before save_change(_, request) { request is :record_lapse }
+pub fn keep_records(run: Run) {
+  claim before save_change(_, request) { request is :record_lapse | :record_report(_) }
   claim never uses network
 
   while not tasks.is_canceled() {
-    wait_and_record(run) catch e {
-      Log.line("can't record the end of a trial yet: {e}")
-      _ = tasks.sleep(retry_delay)
-    }
+    wait_until(
+      run,
+      (settings, now) => has_lapsed(settings, now) or Machine.next_report() is not none,
+    )
+    if not tasks.is_canceled() and not catch_up(run) { _ = tasks.sleep(retry_delay) }
   }
 }
 
-fn wait_and_record(run: Run) {
-  wait_until(run, (settings, now) => settings.trial?.lapse(now) is not none)
-  if not tasks.is_canceled() { record_lapse(run) }
+fn has_lapsed(settings: Settings, now: Now) -> Bool { settings.trial?.lapse(now) is not none }
+
+// Returns false if a record couldn't be saved.
+fn catch_up(run: Run) -> Bool {
+  if has_lapsed(database.state().settings(), run.now()) {
+    record_lapse(run) catch e {
+      Log.line("can't record the end of a trial yet: {e}")
+      return false
+    }
+  }
+
+  while Machine.next_report() is some(report) {
+    _ = save_change(run, :record_report(report)) catch e {
+      Log.line("can't record how restoring went yet: {e}")
+      return false
+    }
+
+    Machine.drop_report()
+  }
+
+  true
 }
 
 pub fn record_lapse(run: Run) {
