@@ -4,12 +4,13 @@ import tasks
 import ./machine { Job, Machine }
 import ./program { Outcome, Program }
 import ./state { database }
-import ./uptime { Run }
+import ./uptime { Now, Run }
 import ./waiting { wait_until }
 
+// Runs until it's canceled, and then leaves the machine with the confirmed settings.
 pub fn apply_live_settings(program: Program, run: Run) {
   while not tasks.is_canceled() {
-    if Machine.next_job(database.state().settings(), run.now()) is some(job) {
+    if next_job(run.now()) is some(job) {
       carry_out(program, run, job)
     } else {
       tasks.limit_waits(Machine.time_to_retry(run.now()), () => {
@@ -17,11 +18,23 @@ pub fn apply_live_settings(program: Program, run: Run) {
       })
     }
   }
+
+  // Once the server has stopped, no trial is live and no retry is due.
+  stopped = Now { run_id: "", uptime: 0s, verdict: :none_yet }
+  while next_job(stopped) is some(job) { carry_out(program, run, job) }
 }
+
+fn next_job(now: Now) -> Job? { Machine.next_job(database.state().settings(), now) }
 
 fn carry_out(program: Program, run: Run, job: Job) {
   Machine.begin_run(job)
-  outcome = if job.is_trial { run_trial(program, run, job) } else { program.run(job.tree.value) }
+  outcome = if job.is_trial {
+    run_trial(program, run, job)
+  } else {
+    // A shutdown mustn't leave the machine half restored.
+    tasks.uncanceled(forever, () => program.run(job.tree.value))
+  }
+
   Machine.end_run(job, outcome, run.now())
 }
 

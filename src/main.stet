@@ -43,13 +43,14 @@ claim never uses saved_state.Store except [
 claim never uses save_change except [
   Session.run_command,
   watchdog.record_lapse,
-  watchdog.keep_records,
+  watchdog.record_reports,
 ]
 
 // **Signing in.** Only a connection that has signed in can read the store, or cause a change.
 claim never uses saved_state.Store except [
   talk.serve_operator,
   watchdog.keep_records,
+  watchdog.record_reports,
   applier.apply_live_settings,
   saved_state.Database.attend,
 ]
@@ -98,4 +99,7 @@ fn work_in_background(run: Run, program: Program?) {
     () => watchdog.keep_records(run),
     () => if program is some(given) { applier.apply_live_settings(given, run) },
   )
+
+  // The watchdog has stopped by now, and the last run may have left a report.
+  _ = tasks.uncanceled(5s, () => watchdog.record_reports(run))
 }

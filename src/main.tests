@@ -1206,3 +1206,50 @@ test "the retries go on while no write works, and the history catches up in orde
       == ["trial 1 reverted: it wasn't confirmed in time", not_restored, restored]
   })
 }
+
+test "a shutdown during a trial restores the machine, and so does the next start" {
+  with_program(() => {
+    confirm_hostname("a")
+    _ = try_hostname("b", "1h")
+    is_told = each(true, false)
+    if is_told { send_sigterm() } else { kill() }
+    given: Text = if is_told { "- a b a" } else { "- a b" }
+    expect hostnames_given() == given
+
+    start_with_program()
+    expect hostnames_given() == "{given} a"
+    expect later_history()[1..] == [restarted]
+    send_sigterm()
+    expect hostnames_given() == "{given} a"
+  })
+}
+
+test "a shutdown stops a trial's hung run at once, and tries to restore just once" {
+  with_program(() => {
+    next_run(hangs)
+    every_run(exits_with_1)
+    expect try_hostname("slow") == ""
+    since = checkpoint()
+    send_sigterm()
+    expect since.exit_codes() == [0] and checkpoint().at - since.at < 2_000
+    expect hostnames_given() == "- slow -"
+    expect send("ann", "").starts_with("error: the server was told to stop before trial 1 was")
+
+    every_run(succeeds_at_once)
+    start_with_program()
+    expect undated_history()[1..] == [not_restored, restarted.replace("2", "1")]
+  })
+}
+
+test "a shutdown just after a revert lets the restoring begin and finish" {
+  with_program(() => {
+    next_run(each(succeeds_at_once, Script { ..hangs, ignores_signals: true }))
+    every_run(succeeds_in_10s)
+    _ = try_hostname("a")
+    expect visit("revert") == "Trial 1 is reverted."
+    since = checkpoint()
+    send_sigterm()
+    expect since.exit_codes() == [0] and checkpoint().at - since.at > 9_000
+    expect hostnames_given() == "- a -"
+  })
+}

@@ -1,13 +1,14 @@
 // The commands about trials. One that changes anything is answered only once that's on disk.
 import error
+import tasks
 import time
 import ./draft { Draft }
 import ./machine { Machine }
 import ./refusal { refusal, Refusal }
 import ./schema { Schema }
-import ./state { save_change, Proposal, Request, State }
+import ./state { database, save_change, Proposal, Request, State }
 import ./tree
-import ./trials { Revision, Trial }
+import ./trials { Revision, Settings, Trial }
 import ./uptime { Now, Run }
 import ./waiting { wait_until }
 import ./watchdog
@@ -35,9 +36,13 @@ pub fn StartedTrial.usual_reply(self) -> Text {
 
 // Waits until the machine has accepted the trial or the trial is over, and returns the reply.
 pub fn StartedTrial.wait_for_reply(self, run: Run) -> Text {
-  wait_until(run, (settings, now) => {
-    now.verdict.accepts(@number) or settings.running_trial(now)?.version.number != @number
-  })
+  tasks.cancel_when(
+    () => wait_until(run, (settings, now) => @is_settled(settings, now)),
+    () => { _ = Signal.wait_for_term() },
+  )
+  if not @is_settled(database.state().settings(), run.now()) {
+    return "error: the server was told to stop before trial {@number} was applied\n"
+  }
 
   verdict = Machine.verdict()
   if verdict.accepts(@number) { return @usual_reply() }
@@ -50,6 +55,10 @@ pub fn StartedTrial.wait_for_reply(self, run: Run) -> Text {
   }
 
   "error: trial {@number} was reverted before it was applied\n"
+}
+
+fn StartedTrial.is_settled(self, settings: Settings, now: Now) -> Bool {
+  now.verdict.accepts(@number) or settings.running_trial(now)?.version.number != @number
 }
 
 fn bad_length() -> Refusal {

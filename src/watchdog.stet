@@ -34,6 +34,14 @@ fn catch_up(run: Run) -> Bool {
     }
   }
 
+  record_reports(run)
+}
+
+// Returns false if one couldn't be saved.
+pub fn record_reports(run: Run) -> Bool {
+  claim before save_change(_, request) { request is :record_report(_) }
+  claim never uses network
+
   while Machine.next_report() is some(report) {
     _ = save_change(run, :record_report(report)) catch e {
       Log.line("can't record how restoring went yet: {e}")
