@@ -27,7 +27,7 @@ data Options is cli.Cli {
   listen: net.Address,  // where operators connect
   schema: cli.File,  // the JSON file that describes the tree of settings
   data: cli.File?,  // the folder that holds the settings and their history (data by default)
-  apply: cli.File?,  // the program that puts the live settings into effect
+  apply: cli.Setting?,  // the program that puts the live settings into effect
   apply_timeout: Duration = 30s,  // how long each run of that program may take
 } where apply_timeout > 0s, "--apply-timeout has to be above zero"
 
@@ -65,7 +65,8 @@ fn main() {
   tokens = config.tokens_from_env("TOKENS")
   schema = load_schema(options.schema.path())
   folder: Path = options.data?.path() else "data"
-  program = options.apply.map(file => Program { path: file.path(), timeout: options.apply_timeout })
+  program =
+    options.apply.map(path => Program { path: path.setting(), timeout: options.apply_timeout })
   with saved_state.Store = database.open_in(folder, store_options),
       Machine = Progress(has_program: program is not none) {
     database.upkeep().run(() => serve(options.listen, schema, tokens, program))

@@ -10,7 +10,7 @@ const stop_grace = 1s       // from SIGTERM to SIGKILL
 const errors_grace = 100ms  // how long its errors may stay open once it has exited
 const chunk_size = 16_384
 
-pub data Program { path: Path, timeout: Duration }
+pub data Program { path: Setting, timeout: Duration }
 
 // A run is `stopped` if its task was canceled.
 pub type Outcome = accepted | failed(why: Text) | stopped

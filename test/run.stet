@@ -1,10 +1,9 @@
 // Runs the built server, for what a simulation can't show: real sockets, signals, time and sizes.
-// The test runner starts this in an empty folder, and sets PROGRAM and PORT.
 import exec
 import io
 import net
-import settings
 import server/listener { Connection }
+import ./client { ask, port, read_reply, sign_in, start_server, write_program }
 
 // The largest tree: seven lists deep, with the longest names and values, and 10,000 entries.
 // Those are six outer items, and 526 inner ones that have 18 values each.
@@ -22,47 +21,6 @@ fn largest_schema() -> Text {
   }
 
   "[{nodes}]"
-}
-
-fn port() -> net.Port { settings.port("PORT") else panic("PORT isn't set") }
-
-fn start_server() -> exec.Child {
-  program = Env.get("PROGRAM") else panic("PROGRAM isn't set")
-  command = exec.any_program(program, ["--listen", "127.0.0.1:{port()}", "--schema", "schema.json"])
-  tokens = exec.EnvVar { name: "TOKENS", value: "ann:0123456789abcdef" }
-  :started(server) = exec.start(command, exec.Start {
-    output: :pipe,
-    error: :inherit,
-    settings: [tokens],
-  }) else panic("the server didn't start")
-
-  if Exec.stream(server, :output)?.next() is none { panic("the server didn't start") }
-  server
-}
-
-// Returns what comes before the next prompt. No value in this test has a bracket.
-fn read_reply(edit connection: Connection) -> Text {
-  reply = connection.read_until('[', 1 << 30)
-  _ = connection.read_until(']', 4_096)
-  _ = connection.read_exact(1)
-  reply.utf8_lossy().trim_suffix("[")
-}
-
-fn ask(edit connection: Connection, line: Str, beginning: Str = "") -> Text {
-  connection.send("{line}\n")
-  reply = read_reply(edit connection)
-  if not reply.starts_with(beginning) or reply.starts_with("error") {
-    panic("`{line.first_bytes(20)}` gave {reply.first_bytes(200)}")
-  }
-
-  reply
-}
-
-fn sign_in(socket: net.Conn) -> Connection {
-  var connection = listener.wrap_outgoing(socket.id(), 60s)
-  _ = read_reply(edit connection)
-  _ = ask(edit connection, "login 0123456789abcdef", "Signed in as ann.")
-  connection
 }
 
 // Sends a command for each value in the largest tree.
@@ -121,13 +79,35 @@ fn check_restored_and_let_expire(confirmed: Str) {
   }
 }
 
+fn try_recalled_draft() {
+  socket = net.connect("127.0.0.1", port())
+  var ann = sign_in(socket)
+  _ = ask(edit ann, "configure")
+  _ = ask(edit ann, "recall", "- ")
+  _ = ask(edit ann, "trial 1h", "Trial 4 is live.")
+}
+
+fn expect_given(letter: Str) {
+  (given, value) = (io.read_text("given"), letter.repeat(1_000))
+  if given.split('"').filter(part => part == value).size != item_count * values_per_item {
+    panic("the program didn't get every value of {letter}")
+  }
+}
+
 fn main() {
   io.save("schema.json", largest_schema())
-  first = start_server()
+  first = start_server([])
   confirmed = confirm_one_and_try_another()
   _ = exec.stop(first, :kill, 10s)
 
-  second = start_server()
+  second = start_server([])
   check_restored_and_let_expire(confirmed)
   if exec.stop(second, :term, 10s) is not :exited(0) { panic("the server didn't stop cleanly") }
+
+  write_program("cat > given")
+  third = start_server(["--apply", "./apply"])
+  try_recalled_draft()
+  expect_given("b")
+  if exec.stop(third, :term, 30s) is not :exited(0) { panic("the server didn't stop cleanly") }
+  expect_given("a")
 }

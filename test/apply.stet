@@ -1,0 +1,76 @@
+// Runs the built server with real programs, for what a fake one can't show: full pipes, signals,
+// variables and the processes that a program starts.
+import exec
+import io
+import net
+import system
+import tasks
+import server/listener { Connection }
+import ./client { ask, port, read_reply, sign_in, start_server, write_program }
+
+fn wait_until_applied(edit ann: Connection) {
+  for _ in 0..300 {
+    ann.send("status\n")
+    var status = read_reply(edit ann)
+    while status.starts_with("\n* ") { status = read_reply(edit ann) }
+    if not status.contains("live settings") { return }
+    _ = tasks.sleep(100ms)
+  }
+
+  panic("the live settings were never applied")
+}
+
+// Tries her draft with a program that runs `body`, and leaves her with that draft again.
+fn check_trial(edit ann: Connection, body: Str, expected: Str) {
+  wait_until_applied(edit ann)
+  write_program(`[ "$(head -c 2)" = "{}" ] && exit` + "\n{body}")
+  ann.send("trial 1h\n")
+  reply = read_reply(edit ann)
+  if not reply.lines()[0].contains(expected) { panic("`{body}` gave {reply}") }
+  if not reply.starts_with("error") { _ = ask(edit ann, "revert") }
+  _ = ask(edit ann, "recall")
+}
+
+// Whether the process whose id is in the file is running. A zombie isn't.
+fn is_running(pid_file: Path) -> Bool {
+  pid = io.read_text(pid_file).trim().to_int() else panic("that isn't a process's id")
+  exec.run("ps -o stat= -p {pid}").output_if_ok() is some(state) and not state.contains("Z")
+}
+
+fn check_bad_programs(edit ann: Connection) {
+  check_trial(edit ann, "exit 0", "is live.")  // It leaves more unread than a pipe holds.
+  check_trial(edit ann, "exec <&- >&- 2>&-; sleep 0.3; exit 4", ": exit code 4")
+  check_trial(edit ann, "echo $# $(env | grep -c 0123456789abcdef) >&2; exit 1", "code 1: 0 0")
+  check_trial(edit ann, "echo oops >&2; kill -9 $$", ": killed by a signal: oops")
+  check_trial(edit ann, "yes | head -n 5000000 >&2; echo end >&2; exit 2", ": exit code 2: end")
+  check_trial(edit ann, "yes & yes >&2", ": timed out: y")
+
+  stubborn = "trap '' TERM; (setsid sleep 60 & echo $! > orphan); sleep 60"
+  check_trial(edit ann, stubborn, ": timed out")
+  if is_running("orphan") { panic("a stopped run left a process behind") }
+}
+
+fn main() {
+  io.save(
+    "schema.json",
+    `[{"name":"note","type":"list","children":[{"name":"text","type":"text"}]}]`,
+  )
+  write_program("")
+  server = start_server(["--apply", "./apply", "--apply-timeout", "8s"])
+  socket = net.connect("127.0.0.1", port())
+  var ann = sign_in(socket)
+  _ = ask(edit ann, "configure")
+  for note in 0..300 {
+    _ = ask(edit ann, "set note {note} text {"a".repeat(1_000)}")
+  }
+
+  check_bad_programs(edit ann)
+
+  // The last run takes longer than the listener's own shutdown may.
+  wait_until_applied(edit ann)
+  write_program("")
+  _ = ask(edit ann, "trial 1h", "Trial ")
+  write_program("sleep 5; cat > given")
+  if exec.stop(server, :term, 30s) is not :exited(0) { panic("the server didn't stop cleanly") }
+  if io.read_text("given") != `{}` { panic("the shutdown didn't restore the machine") }
+}

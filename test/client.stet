@@ -1,0 +1,55 @@
+// What the scripts share. The test runner starts each in an empty folder, and sets PROGRAM and
+// PORT.
+import exec
+import io
+import net
+import settings
+import server/listener { Connection }
+
+// Saves a shell script as ./apply.
+pub fn write_program(body: Str) {
+  io.save("apply", "#!/bin/sh\n{body}\n")
+  _ = exec.output("chmod +x apply")
+}
+
+pub fn port() -> net.Port { settings.port("PORT") else panic("PORT isn't set") }
+
+pub fn start_server(flags: [Text]) -> exec.Child {
+  program = Env.get("PROGRAM") else panic("PROGRAM isn't set")
+  usual: List<Text> = ["--listen", "127.0.0.1:{port()}", "--schema", "schema.json"]
+  command = exec.any_program(program, usual + flags)
+  tokens = exec.EnvVar { name: "TOKENS", value: "ann:0123456789abcdef" }
+  :started(server) = exec.start(command, exec.Start {
+    output: :pipe,
+    error: :inherit,
+    settings: [tokens],
+  }) else panic("the server didn't start")
+
+  if Exec.stream(server, :output)?.next() is none { panic("the server didn't start") }
+  server
+}
+
+// Returns what comes before the next prompt. No value in this test has a bracket.
+pub fn read_reply(edit connection: Connection) -> Text {
+  reply = connection.read_until('[', 1 << 30)
+  _ = connection.read_until(']', 4_096)
+  _ = connection.read_exact(1)
+  reply.utf8_lossy().trim_suffix("[")
+}
+
+pub fn ask(edit connection: Connection, line: Str, beginning: Str = "") -> Text {
+  connection.send("{line}\n")
+  reply = read_reply(edit connection)
+  if not reply.starts_with(beginning) or reply.starts_with("error") {
+    panic("`{line.first_bytes(20)}` gave {reply.first_bytes(200)}")
+  }
+
+  reply
+}
+
+pub fn sign_in(socket: net.Conn) -> Connection {
+  var connection = listener.wrap_outgoing(socket.id(), 60s)
+  _ = read_reply(edit connection)
+  _ = ask(edit connection, "login 0123456789abcdef", "Signed in as ann.")
+  connection
+}
