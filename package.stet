@@ -5,5 +5,5 @@ limits src/main.stet
   may listen on $--listen
   may read $BACKUP_SENT, $--schema
   may edit $--data, data
-  may run $--apply *
+  may run $--apply *, cat *
   nobody may use saved_state.Tx.skip_proof

@@ -8,10 +8,10 @@ import ./uptime { Now, Run }
 import ./waiting { wait_until }
 
 // Runs until it's canceled, and then leaves the machine with the confirmed settings.
-pub fn apply_live_settings(program: Program, run: Run) {
+pub fn apply_live_settings(take program: Program, run: Run) {
   while not tasks.is_canceled() {
     if next_job(run.now()) is some(job) {
-      carry_out(program, run, job)
+      carry_out(edit program, run, job)
     } else {
       tasks.limit_waits(Machine.time_to_retry(run.now()), () => {
         wait_until(run, (settings, now) => Machine.next_job(settings, now) is not none)
@@ -21,15 +21,15 @@ pub fn apply_live_settings(program: Program, run: Run) {
 
   // Once the server has stopped, no trial is live and no retry is due.
   stopped = Now { run_id: "", uptime: 0s, verdict: :none_yet }
-  while next_job(stopped) is some(job) { carry_out(program, run, job) }
+  while next_job(stopped) is some(job) { carry_out(edit program, run, job) }
 }
 
 fn next_job(now: Now) -> Job? { Machine.next_job(database.state().settings(), now) }
 
-fn carry_out(program: Program, run: Run, job: Job) {
+fn carry_out(edit program: Program, run: Run, job: Job) {
   Machine.begin_run(job)
   outcome = if job.is_trial {
-    run_trial(program, run, job)
+    run_trial(edit program, run, job)
   } else {
     // A shutdown mustn't leave the machine half restored.
     tasks.uncanceled(forever, () => program.run(job.tree.value))
@@ -39,7 +39,7 @@ fn carry_out(program: Program, run: Run, job: Job) {
 }
 
 // The run is stopped when its trial ends, and counts for nothing after that.
-fn run_trial(program: Program, run: Run, job: Job) -> Outcome {
+fn run_trial(edit program: Program, run: Run, job: Job) -> Outcome {
   outcome = tasks.cancel_when(
     () => program.run(job.tree.value),
     () => wait_until(run, (settings, now) => settings.revision(now) != job.revision),

@@ -65,8 +65,7 @@ fn main() {
   tokens = config.tokens_from_env("TOKENS")
   schema = load_schema(options.schema.path())
   folder: Path = options.data?.path() else "data"
-  program =
-    options.apply.map(path => Program { path: path.setting(), timeout: options.apply_timeout })
+  program = options.apply.map(path => Program(path.setting(), options.apply_timeout))
   with saved_state.Store = database.open_in(folder, store_options),
       Machine = Progress(has_program: program is not none) {
     database.upkeep().run(() => serve(options.listen, schema, tokens, program))

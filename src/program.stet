@@ -10,13 +10,19 @@ const stop_grace = 1s       // from SIGTERM to SIGKILL
 const errors_grace = 100ms  // how long its errors may stay open once it has exited
 const chunk_size = 16_384
 
-pub data Program { path: Setting, timeout: Duration }
+pub type Program {
+  path: Setting,
+  timeout: Duration,
+  drains: List<exec.ChildId> = [],  // Those from `keep_draining` that haven't been waited for.
+}
+
+pub fn Program.new(take path: Setting, timeout: Duration) -> Program { Program { path, timeout } }
 
 // A run is `stopped` if its task was canceled.
 pub type Outcome = accepted | failed(why: Text) | stopped
 
 // Returns once the program has ended.
-pub fn Program.run(self, settings: Tree) -> Outcome {
+pub fn Program.run(edit self, settings: Tree) -> Outcome {
   input = tree.to_json(settings)
   :started(child) = exec.start("{@path}", start_options()) else {
     return if tasks.is_canceled() { :stopped } else { :failed("couldn't be started") }
@@ -32,8 +38,8 @@ pub fn Program.run(self, settings: Tree) -> Outcome {
 
   if ending is :timed_out {
     stop(child)
-  } else {
-    _ = tasks.limit_waits(errors_grace, () => read_errors(errors, edit last_error))
+  } else if not tasks.uncanceled(errors_grace, () => read_errors(errors, edit last_error)) {
+    @keep_draining(errors)
   }
 
   cause: Text = match ending {
@@ -88,6 +94,24 @@ fn read_errors(errors: net.ConnId, edit last_error: LastLine) -> Bool {
   }
 
   false
+}
+
+// A service that a run leaves behind may share its errors, and would die of SIGPIPE if nobody read
+// them. A task can't be the reader, since the service outlives this server.
+fn Program.keep_draining(edit self, errors: net.ConnId) {
+  for drain in replace(edit @drains, []) {
+    if Exec.has_ended(drain) {
+      _ = as_cleanup(() => exec.wait_for_end(drain))
+    } else {
+      @drains.push(drain)
+    }
+  }
+
+  options = exec.Start { input: :conn(errors), group: :new_session, input_permit: exec.any_input() }
+  match as_cleanup(() => exec.start_detached("cat", options)) {
+    :started(drain) => @drains.push(drain)
+    :not_runnable | :failed(_) => Log.line("can't start cat, to read a leftover service's errors")
+  }
 }
 
 fn stop(child: exec.Child) {

@@ -5,7 +5,8 @@ with Exec, Scripts = FakeExec.new(), Net = FakeStreams.new()
 
 fn outcome_of(script: Script) -> Outcome {
   Exec.register("/apply", script)
-  Program { path: "/apply", timeout: 30s }.run(tree_with(["system hostname a"]))
+  var program = Program("/apply", 30s)
+  program.run(tree_with(["system hostname a"]))
 }
 
 test "the program gets the tree as its input, and no arguments" {

@@ -50,6 +50,15 @@ fn check_bad_programs(edit ann: Connection) {
   if is_running("orphan") { panic("a stopped run left a process behind") }
 }
 
+// The service goes on writing to the streams that it inherited, until it's told to stop.
+const leaves_a_service = """
+  for _ in $(seq 300); do
+    [ -e finished ] && exit
+    echo out; printf %9999s >&2; sleep 0.1
+  done &
+  echo $! > service
+  """
+
 fn main() {
   io.save(
     "schema.json",
@@ -66,11 +75,17 @@ fn main() {
 
   check_bad_programs(edit ann)
 
-  // The last run takes longer than the listener's own shutdown may.
   wait_until_applied(edit ann)
-  write_program("")
+  write_program(leaves_a_service)
   _ = ask(edit ann, "trial 1h", "Trial ")
+
+  // The last run takes longer than the listener's own shutdown may.
   write_program("sleep 5; cat > given")
   if exec.stop(server, :term, 30s) is not :exited(0) { panic("the server didn't stop cleanly") }
   if io.read_text("given") != `{}` { panic("the shutdown didn't restore the machine") }
+
+  _ = tasks.sleep(2s)
+  if not is_running("service") { panic("the service wasn't left alone") }
+  io.save("finished", "")
+  while is_running("service") { _ = tasks.sleep(100ms) }
 }
