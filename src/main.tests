@@ -754,45 +754,60 @@ fn ask_in_mode(connection: Str, command: Command, mode: Str) -> Text {
   reply
 }
 
+fn compare_with_model(seed: u32) -> Model {
+  var rng = random.new(seed), model = Model()
+  start_editing()
+  for _ in 0..150 {
+    event_count = model.history.size
+    match rng.below(30) {
+      0 => {
+        wait(2m)
+        model.wait_for_deadline()
+      }
+      1 => {
+        power_loss()
+        start([])
+        for seat in Seat.all { close(seat.name) }
+        start_editing()
+        model.restart()
+      }
+      2..=3 => {
+        seat = random_seat(edit rng)
+        expect ask(seat.name, "status").starts_with(model.status(seat))
+      }
+      else => {
+        (seat, command) = (random_seat(edit rng), random_command(edit rng))
+        mode: Str = if rng.below(2) == 0 { "system" } else { "interface a" }
+        expect ask_in_mode(seat.name, command, mode) == model.run(seat, command)
+      }
+    }
+
+    for seat in Seat.all {
+      if model.history.size > event_count { _ = send(seat.name, "") }  // Any notice.
+      expect ask(seat.name, "show") == model.show(seat)
+    }
+  }
+
+  events = ask("ann", "history 300").lines().filter(line => line.starts_with("2027-"))
+  expect events.map(line => Text(line.cut(' ').1 else "")) == model.history
+  model
+}
+
 test "two operators on three connections get the replies, settings and history of a plain model" (
   seed: u32,
 ) {
   with_server(() => {
-    var rng = random.new(seed), model = Model()
-    start_editing()
-    for _ in 0..150 {
-      event_count = model.history.size
-      match rng.below(30) {
-        0 => {
-          wait(2m)
-          model.wait_for_deadline()
-        }
-        1 => {
-          power_loss()
-          start([])
-          for seat in Seat.all { close(seat.name) }
-          start_editing()
-          model.restart()
-        }
-        2..=3 => {
-          seat = random_seat(edit rng)
-          expect ask(seat.name, "status").starts_with(model.status(seat))
-        }
-        else => {
-          (seat, command) = (random_seat(edit rng), random_command(edit rng))
-          mode: Str = if rng.below(2) == 0 { "system" } else { "interface a" }
-          expect ask_in_mode(seat.name, command, mode) == model.run(seat, command)
-        }
-      }
+    _ = compare_with_model(seed)
+    expect inputs().is_empty()
+  })
+}
 
-      for seat in Seat.all {
-        if model.history.size > event_count { _ = send(seat.name, "") }  // Any notice.
-        expect ask(seat.name, "show") == model.show(seat)
-      }
-    }
-
-    events = ask("ann", "history 300").lines().filter(line => line.starts_with("2027-"))
-    expect events.map(line => Text(line.cut(' ').1 else "")) == model.history
+test "a program that always succeeds changes no reply, and gets the model's inputs" (seed: u32) {
+  with_installed_server(false, () => {
+    every_run(succeeds_at_once)
+    start_with_program()
+    model = compare_with_model(seed)
+    expect inputs() == model.inputs
   })
 }
 
@@ -1251,5 +1266,116 @@ test "a shutdown just after a revert lets the restoring begin and finish" {
     send_sigterm()
     expect since.exit_codes() == [0] and checkpoint().at - since.at > 9_000
     expect hostnames_given() == "- a -"
+  })
+}
+
+// ## What must hold of the machine, whatever happens
+
+fn expect_machine_has_live_settings() {
+  live = visit("show").replace("Nothing is set.", "-").replace("system hostname ", "")
+  expect hostnames_given().words().last() == live
+}
+
+const moods: List<Script> = [
+  succeeds_at_once,
+  Script { steps: [:read_to_end, :sleep(1_500ms)] },
+  exits_with_1,
+  Script { code: 1, steps: [:read_to_end, :sleep(1_500ms)] },
+  Script { ..hangs, code: 1, ignores_signals: true },
+]
+
+test "with an unreliable program, only what it accepted is confirmed, and status is true" (
+  seed: u32,
+) {
+  with_installed_server(false, () => {
+    var rng = random.new(seed)
+    scripts = List.filled_by(200, _ => moods[rng.below(moods.size)])
+    for script in scripts { next_run(script) }
+    start_with_program(["--apply-timeout", "3s"])
+    sign_in_to_edit("ann")
+    _ = sign_in_on("again", "ann")
+
+    for step in 0..40 {
+      match rng.below(6) {
+        0..=1 => {
+          _ = send("ann", "set sys host h{step}\ndiff\ntrial {1 + rng.below(6)}s\n")
+        }
+        2..=3 => { _ = send("again", "status\nconfirm\n") }
+        4 => {
+          reply = send("again", "revert\n")
+          expect reply.contains("is reverted.") or reply.contains("error: no trial is running")
+        }
+        else => wait(1ms * rng.below(4_000))
+      }
+
+      runs = inputs()
+      reply = visit("status\nshow")
+      hostname = reply.lines().last()?.strip_prefix("system hostname ")
+      live = hostname.map(name => `{"system":{"hostname":"` + name + `"}}`) else `{}`
+      if reply.contains("No trial is running.") and hostname is not none {
+        expect runs.find(live) is some(first) and scripts[first].code == 0
+      }
+
+      if not reply.contains("live settings") and inputs() == runs {
+        expect runs.last() == live and scripts[runs.size - 1].code == 0
+      }
+    }
+
+    wait(2m)
+    expect_machine_has_live_settings()
+  })
+}
+
+test "when a run's end meets a confirm, a revert and the deadline, the machine gets what's live" {
+  with_program(() => {
+    code = each(0, 1)
+    next_run(Script { code, steps: [:read_to_end, :sleep(2s)] })
+    expect try_hostname("a", each("2s", "5s")) == ""
+    _ = sign_in("bo")
+    _ = sign_in_on("again", "ann")
+    (confirm, _) = simulate(only: [], () => {
+      wait(600ms)  // Her line took a second, and each sign-in 200 ms.
+      tasks.all(() => ask("again", "confirm"), () => ask("bo", "revert"))
+    })
+
+    close("bo")
+    wait(10s)
+    is_kept = confirm.contains("Trial 1 is confirmed.")
+    expect not is_kept or code == 0
+    expect hostnames_given() == if is_kept { "- a" } else { "- a -" }
+    expect_machine_has_live_settings()
+  })
+}
+
+test "whatever fails during a trial, the machine ends up with the live settings" {
+  with_program(() => {
+    enter("ann", ["set system hostname a"])
+    ending = each("confirm", "revert")
+    simulate(() => {
+      _ = send("ann", "trial 2s\n{ending}\n")
+      wait(3s)
+    })
+
+    wait(2m)
+    expect_machine_has_live_settings()
+    expect not visit("status").contains("live settings")
+  })
+}
+
+test "a shutdown that meets a failure to restore records it once" {
+  with_program(() => {
+    _ = try_hostname("a")
+    next_run(Script { code: 1, steps: [:read_to_end, :sleep(1s)] })
+    expect ask("ann", "revert") == "Trial 1 is reverted."
+    set_disk_fault(each(:ok, :slow(500ms)))
+    delay = each(899ms, 900ms, 1s)
+    simulate(only: [], () => {
+      wait(delay)
+      send_sigterm()
+    })
+
+    set_disk_fault(:ok)
+    start_with_program()
+    expect later_history() == [not_restored]
   })
 }

@@ -44,6 +44,7 @@ pub type Model {
   reverted: Edits? = none,
   desks: List<Desk> = Seat.all.map(_ => Desk {}),
   pub readonly history: List<Text> = [],
+  pub readonly inputs: List<Text> = [`{}`],  // what a program that always succeeds has been given
 }
 
 pub fn Model.new() -> Model { Model {} }
@@ -162,6 +163,7 @@ fn Model.start_trial(edit self, seat: Seat) -> Text {
   @reverted = none
   @desks[Int(seat)] = Desk {}
   @ask_for_reviews()
+  @apply()
   @history.push("trial {@trial_count} started by {seat.operator}, for 2m0s")
   "Trial {@trial_count} is live. It will be reverted unless you confirm it within 2m0s."
 }
@@ -170,7 +172,24 @@ fn Model.revert(edit self, why: Str) {
   trial = @trial.take() else return
   @reverted = trial.edits
   @ask_for_reviews()
+  @apply()
   @history.push("trial {@trial_count} reverted: {why}")
+}
+
+fn Model.apply(edit self) {
+  live = @live()
+  var members = List<Text>(), items = List<Text>()
+  for item in Item.all.filter(each => live.has("interface {each.name}")) {
+    mtu = live.get("interface {item.name} mtu").map(line => `"mtu":"` + line.last_bytes(4) + `"`)
+    items.push(`"` + item.name + `":{` + (mtu else "") + `}`)
+  }
+
+  if not items.is_empty() { members.push(`"interface":{` + items.join(",") + `}`) }
+  if live.get("system ssh interface") is some(line) {
+    members.push(`"system":{"ssh":{"interface":"` + line.last_bytes(1) + `"}}`)
+  }
+
+  @inputs.push(`{` + members.join(",") + `}`)
 }
 
 fn Model.ask_for_reviews(edit self) {
@@ -180,6 +199,7 @@ fn Model.ask_for_reviews(edit self) {
 pub fn Model.wait_for_deadline(edit self) { @revert("it wasn't confirmed in time") }
 
 pub fn Model.restart(edit self) {
+  if @trial is none { @apply() }
   @revert("the server restarted before it was confirmed")
   @desks = Seat.all.map(_ => Desk {})
 }

@@ -43,7 +43,8 @@ pub fn record_reports(run: Run) -> Bool {
   claim never uses network
 
   while Machine.next_report() is some(report) {
-    _ = save_change(run, :record_report(report)) catch e {
+    // A save that a shutdown canceled might go through, and then be made again.
+    _ = as_cleanup(() => save_change(run, :record_report(report))) catch e {
       Log.line("can't record how restoring went yet: {e}")
       return false
     }
