@@ -3,12 +3,14 @@
 import tasks
 import ./machine { Job, Machine }
 import ./program { Outcome, Program }
-import ./state { database }
+import ./state { database, save_change }
 import ./uptime { Now, Run }
 import ./waiting { wait_until }
 
 // Runs until it's canceled, and then leaves the machine with the confirmed settings.
 pub fn apply_live_settings(take program: Program, run: Run) {
+  claim never uses save_change
+
   while not tasks.is_canceled() {
     if next_job(run.now()) is some(job) {
       carry_out(edit program, run, job)
@@ -27,6 +29,13 @@ pub fn apply_live_settings(take program: Program, run: Run) {
 fn next_job(now: Now) -> Job? { Machine.next_job(database.state().settings(), now) }
 
 fn carry_out(edit program: Program, run: Run, job: Job) {
+  // The program gets the job's tree, and the job counts as accepted only if that run succeeded.
+  claim before Program.run(settings: given) { identical(given, job.tree.value) }
+  claim before Machine.begin_run(begun) { identical(begun, job) }
+  claim before Machine.end_run(ended, reported, _) {
+    identical(ended, job) and (reported is not :accepted or Program.run returned :accepted)
+  }
+
   Machine.begin_run(job)
   outcome = if job.is_trial {
     run_trial(edit program, run, job)

@@ -32,10 +32,16 @@ data Failure { why: Text, retry_at: Duration }
 pub type Progress {
   latest_verdict: Verdict,
   given: Revision? = none,  // The latest run's. A revert makes a new one, and a confirm doesn't.
-  is_running: Bool = false,
-  failure: Failure? = none,                 // The latest failure to restore, until a run succeeds.
+  has_accepted: Bool = false,  // Whether that run has succeeded.
+  failure: Failure? = none,  // The latest failure to restore, until a run succeeds.
   reports: Deque<RestoreReport> = Deque(),  // The history doesn't have these yet.
 }
+  claim every method {
+    @latest_verdict is not :not_needed or old @latest_verdict is :not_needed
+  }
+  claim every method except [end_run] { @latest_verdict == old @latest_verdict }
+  claim every method except [begin_run] { @given == old @given }
+  claim every method except [begin_run, end_run] { @has_accepted == old @has_accepted }
 
 pub fn Progress.new(has_program: Bool) -> Progress {
   Progress { latest_verdict: if has_program { :none_yet } else { :not_needed } }
@@ -45,6 +51,25 @@ fn Progress.verdict(self) -> Verdict { @latest_verdict }
 
 // Returns the run that's due, if one is.
 fn Progress.next_job(self, settings: Settings, now: Now) -> Job? {
+  // **Applying.** A run is due until the machine has been given the live revision, with its tree.
+  claim if result is none { @given == settings.revision(now) }
+  claim if result is some(job) and job.revision == settings.revision(now) {
+    identical(job.tree, settings.live(now).tree)
+  }
+
+  // It's given nothing unconfirmed but a trial that's still in time, under that trial's number.
+  claim if result is some(job) {
+    if job.is_trial {
+      settings.trial is some(trial)
+        and trial.run_id == now.run_id
+        and now.uptime < trial.ends
+        and job.revision.version_number == trial.version.number
+        and identical(job.tree, trial.version.tree)
+    } else {
+      identical(job.tree, settings.confirmed.tree)
+    }
+  }
+
   live = settings.revision(now)
   if settings.running_trial(now) is none {
     return if @given != live or @time_to_retry(now) <= 0s {
@@ -71,12 +96,21 @@ fn restoring(settings: Settings, revision: Revision) -> Job {
 }
 
 fn Progress.begin_run(edit self, job: Job) {
+  claim @given == job.revision and not @has_accepted
+
   @given = job.revision
-  @is_running = true
+  @has_accepted = false
 }
 
 fn Progress.end_run(edit self, job: Job, outcome: Outcome, now: Now) {
-  @is_running = false
+  claim @has_accepted == (outcome is :accepted)
+
+  // **Accepting.** Only the success of its own run lets a trial be confirmed.
+  claim if @latest_verdict is :accepted(trial) and @latest_verdict != old @latest_verdict {
+    outcome is :accepted and job.is_trial and trial == job.revision.version_number
+  }
+
+  @has_accepted = outcome is :accepted
   if not job.is_trial {
     if outcome is :failed(why) and @failure is none { @reports.push_back(:failed(why)) }
     if outcome is :accepted and @failure is not none { @reports.push_back(:worked) }
@@ -102,10 +136,15 @@ fn Progress.drop_report(edit self) { _ = @reports.pop_front() }
 
 // Returns the line that ends `status` and the greeting, unless there's nothing to say.
 fn Progress.warning(self, live: Revision) -> Text {
+  // It's never silent about settings that the machine hasn't accepted.
+  claim if result.is_empty() {
+    @latest_verdict is :not_needed or (@given == live and @has_accepted)
+  }
+
   if @latest_verdict is :not_needed { return "" }
   if @failure is some(failure) {
     return "The machine may not have the live settings: {failure.why}\n"
   }
 
-  if @is_running or @given != live { "The live settings are being applied.\n" } else { "" }
+  if @given == live and @has_accepted { "" } else { "The live settings are being applied.\n" }
 }

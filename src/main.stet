@@ -57,6 +57,12 @@ claim never uses saved_state.Store except [
 
 claim never uses talk.serve_operator except [talk.handle_connection]
 
+// No connection runs the program, and nothing but a run changes what's known of the machine.
+claim never uses programs except [applier.carry_out]
+claim never uses Machine.begin_run except [applier.carry_out]
+claim never uses Machine.end_run except [applier.carry_out]
+claim never uses applier.carry_out except [work_in_background]
+
 // The exit code is 2 for a bad option or schema, 3 if the data is in use, 4 if it's damaged, and 1
 // for any other failure.
 fn main() {

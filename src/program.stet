@@ -23,6 +23,8 @@ pub type Outcome = accepted | failed(why: Text) | stopped
 
 // Returns once the program has ended.
 pub fn Program.run(edit self, settings: Tree) -> Outcome {
+  claim if result is :accepted { exec.wait_for_end returned :exited(0) and stop never called }
+
   input = tree.to_json(settings)
   :started(child) = exec.start("{@path}", start_options()) else {
     return if tasks.is_canceled() { :stopped } else { :failed("couldn't be started") }
