@@ -10,10 +10,7 @@ import ./client { ask, port, read_reply, sign_in, start_server, write_program }
 
 fn wait_until_applied(edit ann: Connection) {
   for _ in 0..300 {
-    ann.send("status\n")
-    var status = read_reply(edit ann)
-    while status.starts_with("\n* ") { status = read_reply(edit ann) }
-    if not status.contains("live settings") { return }
+    if not ask(edit ann, "status").contains("live settings") { return }
     _ = tasks.sleep(100ms)
   }
 

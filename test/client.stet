@@ -30,11 +30,19 @@ pub fn start_server(flags: [Text]) -> exec.Child {
 }
 
 // Returns what comes before the next prompt. No value in this test has a bracket.
-pub fn read_reply(edit connection: Connection) -> Text {
+pub fn read_to_prompt(edit connection: Connection) -> Text {
   reply = connection.read_until('[', 1 << 30)
   _ = connection.read_until(']', 4_096)
   _ = connection.read_exact(1)
   reply.utf8_lossy().trim_suffix("[")
+}
+
+// Returns the next reply, without notices. Those come whenever a record is saved: at a reply's end,
+// or between replies with a prompt of their own.
+pub fn read_reply(edit connection: Connection) -> Text {
+  var text = read_to_prompt(edit connection)
+  while text.starts_with("\n* ") { text = read_to_prompt(edit connection) }
+  text.split('\n').filter(line => not line.starts_with("* ")).join("\n")
 }
 
 pub fn ask(edit connection: Connection, line: Str, beginning: Str = "") -> Text {

@@ -3,7 +3,7 @@ import exec
 import io
 import net
 import server/listener { Connection }
-import ./client { ask, port, read_reply, sign_in, start_server, write_program }
+import ./client { ask, port, read_to_prompt, sign_in, start_server, write_program }
 
 // The largest tree: seven lists deep, with the longest names and values, and 10,000 entries.
 // Those are six outer items, and 526 inner ones that have 18 values each.
@@ -66,13 +66,14 @@ fn check_restored_and_let_expire(confirmed: Str) {
 
   _ = ask(edit ann, "configure")
   _ = ask(edit ann, "recall", "- ")
-  reply = ask(edit ann, "trial 1s")
-  if not reply.contains("Trial 3 is live.") { panic("the recalled draft wasn't tried") }
-  var notices = reply
-  while not notices.contains("trial 3 reverted: it wasn't confirmed in time") {
-    notices = read_reply(edit ann)
+  ann.send("trial 1s\n")
+  var heard: Text = ""
+  while not heard.contains("trial 3 reverted: it wasn't confirmed in time") {
+    heard += read_to_prompt(edit ann)
+    if heard.contains("error") { panic("`trial 1s` gave {heard}") }
   }
 
+  if not heard.contains("Trial 3 is live.") { panic("the recalled draft wasn't tried") }
   if ask(edit ann, "show") != confirmed { panic("the deadline didn't restore the settings") }
   if not ask(edit ann, "history").contains("trial 2 reverted: the server restarted") {
     panic("the restart wasn't recorded")
