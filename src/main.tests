@@ -700,6 +700,22 @@ test "an expiry that couldn't be saved before a restart is recorded as the resta
   })
 }
 
+test "an operator who signs in before a restart is recorded gets the notice between replies" {
+  with_server(() => {
+    start_second_trial()
+    kill()
+    set_disk_fault(:full)
+    start([])
+    _ = sign_in_on("early", "ann")
+    expect ask("early", "show") == confirmed_settings
+
+    set_disk_fault(:ok)
+    wait(10s)
+    heard = send("early", "configure\n")
+    expect heard.starts_with("\n* ") and heard.ends_with(" {restarted}\n[view] [edit] ")
+  })
+}
+
 test "a trial ends on time though the disk is full, and that's recorded once there's room" {
   with_server(() => {
     start_second_trial()
