@@ -1,11 +1,9 @@
 # Notes
 
 ## Open questions about the spec
-- **Should `revert` restore the machine when no write works at all?** The ticket asks for a run after
-  every revert, even one that can't be recorded yet. Here that covers a deadline and a failed run.
-  A `revert` that can't be saved is still refused, so the trial stays on the machine until its end.
-- **What becomes of a process that a failed run leaves behind?** The ticket covers runs that succeed
-  or are stopped. Here it's left alone after any exit code, since it may be her way back in.
+- **What should `sync` do during a trial?** The ticket has it apply the confirmed settings, but the
+  trial's are the live ones then. That would break rule 7, and let her confirm a trial that the
+  machine no longer has. So here it's refused until the trial has been confirmed or has ended.
 
 ## Rules that must always hold
 1. An abbreviation is accepted only when it matches one command in the current mode.
@@ -20,8 +18,10 @@
 8. I can't confirm a trial that my machine hasn't accepted.
 9. A program that fails, hangs, ignores its input or floods its output never keeps a trial live past
    its deadline, or stops me from signing in and reverting.
+10. `sync` never changes the confirmed settings, and never gives my machine a draft.
+11. When `sync` says that the settings will be applied again, a run begins after I asked.
 
-Rules 7 to 9 are about a server that has `--apply`.
+Rules 7 to 11 are about a server that has `--apply`.
 
 ## Other rules
 - A name in full is accepted even if a longer name begins with it. Case matters.
@@ -36,7 +36,9 @@ Rules 7 to 9 are about a server that has `--apply`.
 - A trial's time is elapsed time, so changing the machine's date doesn't move its end. There's no
   longest trial, and a restart ends one at once.
 - On a full disk `confirm` is refused, but a revert is saved in the store's reserve, however large
-  the settings are. If no write works at all, `revert` says that nothing has changed.
+  the settings are.
+- A `revert` that can't be saved is refused, and the trial still ends at its deadline. Until then
+  the machine keeps the trial's settings.
 - A trial ends on time even if no write works. The history gets its record, with that later date,
   once one does. If the server restarts before then, the record gives the restart as the reason.
 - A `confirm` is for the trial that its connection last started, or was shown by `status` or on
@@ -60,8 +62,12 @@ Rules 7 to 9 are about a server that has `--apply`.
 - A text is at most 1,000 bytes, with no control characters. A name is 1 to 64 letters, digits or
   `- _ . / : @`.
 - The history keeps the latest 100,000 events, and `history` shows 20 unless it's given a count.
-- After a start or a revert, the confirmed settings get one run before the next trial's. Reverts
-  that come while a run is under way share one.
+- After a start, a revert or a `sync`, the confirmed settings get one run before the next trial's.
+  All the reverts and `sync`s that come before that run begins share it.
+- A run that's under way when `sync` comes doesn't count for it, but its failure, or its success
+  after one, is reported as usual.
+- `sync` saves nothing, so it works when no write does. It leaves every draft, every review and what
+  `recall` brings back as they are.
 - A trial that couldn't be applied, or was reverted before it was, has still emptied her draft.
 - While a trial is being applied, that's the reason given for refusing anyone's `confirm`.
 - A run that's due but hasn't begun counts as being applied, in `status` and the greeting.
@@ -70,5 +76,6 @@ Rules 7 to 9 are about a server that has `--apply`.
 - The history's lines about restoring are saved, and noticed, once a write works. One of them may be
   the `Latest:` line of `status` and the greeting.
 - A run is stopped by SIGTERM, and SIGKILL a second later. WHY has only what it wrote before that.
+- What a failed run leaves behind is left alone, unless the run had to be stopped.
 - A server that's told to stop lets a run with the confirmed settings finish, and makes one that's
   due, but doesn't retry. A `trial` that's still waiting is told that the server is stopping.
