@@ -1010,6 +1010,19 @@ test "the machine gets the confirmed settings back at the deadline, even if no w
   })
 }
 
+test "a revert that can't be saved leaves the trial on the machine until its deadline" {
+  with_program(() => {
+    confirm_hostname("a")
+    _ = try_hostname("b", "10s")
+    set_disk_fault(:full)
+    expect ask("ann", "revert") == not_saved
+    wait(9s)
+    expect hostnames_given() == "- a b"
+    wait(1s)
+    expect hostnames_given() == "- a b a"
+  })
+}
+
 test "neither listening nor a revert waits for the confirmed settings to be applied" {
   with_installed_server(false, () => {
     every_run(succeeds_in_10s)

@@ -47,6 +47,14 @@ fn check_bad_programs(edit ann: Connection) {
   if is_running("orphan") { panic("a stopped run left a process behind") }
 }
 
+// It may be her way back in, so it has to outlast the restoring too.
+fn check_failed_run_keeps_its_service(edit ann: Connection) {
+  check_trial(edit ann, "{leaves_a_service}\nmv service rescuer; exit 5", ": exit code 5")
+  wait_until_applied(edit ann)
+  _ = tasks.sleep(2s)
+  if not is_running("rescuer") { panic("a failed run's service wasn't left alone") }
+}
+
 // The service goes on writing to the streams that it inherited, until it's told to stop.
 const leaves_a_service = """
   for _ in $(seq 300); do
@@ -71,6 +79,7 @@ fn main() {
   }
 
   check_bad_programs(edit ann)
+  check_failed_run_keeps_its_service(edit ann)
 
   wait_until_applied(edit ann)
   write_program(leaves_a_service)
@@ -84,5 +93,5 @@ fn main() {
   _ = tasks.sleep(2s)
   if not is_running("service") { panic("the service wasn't left alone") }
   io.save("finished", "")
-  while is_running("service") { _ = tasks.sleep(100ms) }
+  while is_running("service") or is_running("rescuer") { _ = tasks.sleep(100ms) }
 }
