@@ -27,6 +27,7 @@ pub table Command | word: Str   | operands: Str   | scope: Scope | summary: Str 
   revert          | "revert"    | ""              | :everywhere  | "End the trial, and restore the confirmed settings"
   recall          | "recall"    | ""              | :editing     | "Take the reverted trial's edits as your draft"
   status          | "status"    | ""              | :everywhere  | "Show the trial and its time left"
+  sync            | "sync"      | ""              | :everywhere  | "Apply the confirmed settings to the machine again"
   descend         | "edit"      | "PLACE"         | :editing     | "Go into a section or an item"
   up              | "up"        | ""              | :nested      | "Go out by one level"
   top             | "top"       | ""              | :nested      | "Go out to the top"

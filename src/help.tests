@@ -37,9 +37,10 @@ fn ask(line: Str, mode: Mode = :editing([])) -> Text {
 fn first_words(text: Str) -> Text { text.lines().map(line => line.cut(' ').0).join(" ") }
 
 test "only the current mode's commands are offered" {
-  expect first_words(ask("?", :viewing)) == "configure show confirm revert status help history quit"
+  expect first_words(ask("?", :viewing))
+    == "configure show confirm revert status sync help history quit"
   expect first_words(ask("?"))
-    == "show set delete diff check discard trial confirm revert recall status edit exit help history quit"
+    == "show set delete diff check discard trial confirm revert recall status sync edit exit help history quit"
   expect first_words(ask("t?")) == "trial"
   expect first_words(ask("t?", :editing(["system"]))) == "trial top"
   expect ask("tr ?") == "trial TIME  Put the draft live for a time, such as 90s or 5m\n"

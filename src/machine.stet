@@ -13,6 +13,7 @@ pub shared port Machine = Progress {
   time_to_retry,
   begin_run,
   end_run,
+  forget_given,
   warning,
   next_report,
   drop_report,
@@ -20,7 +21,8 @@ pub shared port Machine = Progress {
 
 default Machine = Progress(has_program: false)
 
-pub const run_ended = tasks.Notify.new()
+// It's woken when a run ends, and by `sync`.
+pub const changed = tasks.Notify.new()
 
 const retry_delay = 5s
 
@@ -31,16 +33,18 @@ data Failure { why: Text, retry_at: Duration }
 
 pub type Progress {
   latest_verdict: Verdict,
-  given: Revision? = none,  // The latest run's. A revert makes a new one, and a confirm doesn't.
-  has_accepted: Bool = false,  // Whether that run has succeeded.
-  failure: Failure? = none,  // The latest failure to restore, until a run succeeds.
+  // The latest run's, unless a `sync` has come since that began. A revert makes a new revision, and
+  // a confirm doesn't.
+  given: Revision? = none,
+  has_accepted: Bool = false,               // Whether that run has succeeded.
+  failure: Failure? = none,                 // The latest failure to restore, until a run succeeds.
   reports: Deque<RestoreReport> = Deque(),  // The history doesn't have these yet.
 }
   claim every method {
     @latest_verdict is not :not_needed or old @latest_verdict is :not_needed
   }
   claim every method except [end_run] { @latest_verdict == old @latest_verdict }
-  claim every method except [begin_run] { @given == old @given }
+  claim every method except [begin_run, forget_given] { @given == old @given }
   claim every method except [begin_run, end_run] { @has_accepted == old @has_accepted }
 
 pub fn Progress.new(has_program: Bool) -> Progress {
@@ -81,7 +85,7 @@ fn Progress.next_job(self, settings: Settings, now: Now) -> Job? {
 
   if @given == live { return none }
 
-  // However soon a trial follows a start or a revert, the confirmed settings get their run first.
+  // However soon a trial follows a start, a revert or a `sync`, the confirmed settings run first.
   before = Revision { trial_count: live.trial_count - 1, version_number: settings.confirmed.number }
   if @given != before { return restoring(settings, before) }
   Job { revision: live, tree: settings.live(now).tree, is_trial: true }
@@ -127,7 +131,15 @@ fn Progress.end_run(edit self, job: Job, outcome: Outcome, now: Now) {
     :stopped => {}
   }
 
-  run_ended.wake_all()
+  changed.wake_all()
+}
+
+// The machine may have drifted, so as at a start, the confirmed settings are due a run.
+fn Progress.forget_given(edit self) {
+  claim @given is none
+
+  @given = none
+  changed.wake_all()
 }
 
 fn Progress.next_report(self) -> RestoreReport? { try @reports.first() }

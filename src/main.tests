@@ -1298,6 +1298,128 @@ test "a shutdown just after a revert lets the restoring begin and finish" {
   })
 }
 
+// ## Sync
+
+const will_apply = "The settings will be applied again."
+
+// The hostname `a` is confirmed, all runs have ended, and Ann is editing.
+fn with_hostname_a(scenario: fn()) {
+  with_program(() => {
+    confirm_hostname("a")
+    scenario()
+  })
+}
+
+test "sync gives the program the confirmed settings once more, and saves nothing" {
+  with_hostname_a(() => {
+    _ = sign_in("bo")
+    before = ask("bo", "history\nstatus")
+    set_disk_fault(each(:ok, :full))
+    expect send("bo", "sync\n") == "{will_apply}\n[view] "
+    expect inputs()[2..] == [`{"system":{"hostname":"a"}}`]
+    wait(1m)
+    expect hostnames_given() == "- a a" and send("ann", "") == ""
+    expect ask("bo", "history\nstatus") == before
+  })
+}
+
+test "sync leaves a draft as it is, and calls for no fresh diff" {
+  with_hostname_a(() => {
+    enter("ann", ["edit system", "set hostname b"])
+    expect send("ann", "sync\n") == "{will_apply}\n[edit system] "
+    expect hostnames_given() == "- a a"
+    expect ask("ann", "show") == "system hostname b"
+    expect ask("ann", "trial 5m")
+      == "Trial 2 is live. It will be reverted unless you confirm it within 5m0s."
+  })
+}
+
+test "sync doesn't wait for its run, and all that come during a run share one more" {
+  with_hostname_a(() => {
+    _ = sign_in("bo")
+    every_run(Script { steps: [:read_to_end, :sleep(2s)] })
+    expect ask("ann", "sync") == will_apply
+    expect ask("ann", "status").ends_with(being_applied)
+    for operator in ["ann", "ann", "bo"] { expect ask(operator, "sync") == will_apply }
+    wait(1_400ms)
+    expect hostnames_given() == "- a a"
+    wait(200ms)
+    expect hostnames_given() == "- a a a" and sign_in_on("later", "bo").ends_with(being_applied)
+
+    wait(2s)
+    expect ask("ann", "status").ends_with("trial 1 confirmed by ann")
+    wait(1m)
+    expect hostnames_given() == "- a a a"
+  })
+}
+
+test "a sync that fails is a failure to restore, and another doesn't wait for the retry" {
+  with_hostname_a(() => {
+    _ = sign_in("bo")
+    next_run(Script { code: 1, steps: [:read_to_end, :stderr("no link\n")] })
+    heard = ask("ann", "sync")
+    expect heard.lines()[0] == will_apply and heard.ends_with("Z {not_restored}: no link")
+    expect ask("ann", "status").ends_with("{may_not_have} exit code 1: no link")
+    expect send("bo", "").ends_with("Z {not_restored}: no link\n[view] ")
+
+    expect ask("ann", "sync").lines()[0] == will_apply
+    expect hostnames_given() == "- a a a"
+    expect ask("ann", "status").ends_with(restored)
+    wait(1m)
+    close("bo")
+    expect hostnames_given() == "- a a a"
+    expect later_history() == ["{not_restored}: no link", restored]
+  })
+}
+
+test "a sync that fails is retried every five seconds" {
+  with_hostname_a(() => {
+    for _ in 0..2 { next_run(exits_with_1) }
+    _ = ask("ann", "sync")
+    wait(9s)
+    expect hostnames_given() == "- a a a" and later_history() == [not_restored]
+    wait(1m)
+    expect hostnames_given() == "- a a a a" and later_history() == [not_restored, restored]
+  })
+}
+
+test "sync after a revert applies the confirmed settings, and leaves the edits to recall" {
+  with_hostname_a(() => {
+    _ = try_hostname("b")
+    expect ask("ann", "revert") == "Trial 2 is reverted."
+    expect ask("ann", "sy") == will_apply
+    expect hostnames_given() == "- a b a a"
+    expect ask("ann", "recall") == "- system hostname a\n+ system hostname b"
+  })
+}
+
+test "sync takes no operands" {
+  with_hostname_a(() => {
+    expect ask("ann", "sync now") == "error: usage: sync"
+    wait(1m)
+    expect hostnames_given() == "- a"
+  })
+}
+
+test "sync is refused without a program, whether or not a trial is running" {
+  with_server(() => {
+    if each(true, false) { start_second_trial() }
+    expect visit("sync") == "error: this server has no program to apply settings"
+  })
+}
+
+test "sync is refused during a trial, which stays on the machine" {
+  with_hostname_a(() => {
+    next_run(each(succeeds_at_once, succeeds_in_10s))
+    _ = try_hostname("b")
+    expect visit("sync") == "error: trial 2 has to be confirmed or reverted first"
+    wait(1m)
+    _ = send("ann", "")
+    expect ask("ann", "confirm") == "Trial 2 is confirmed." and hostnames_given() == "- a b"
+    expect visit("sync") == will_apply and hostnames_given() == "- a b b"
+  })
+}
+
 // ## What must hold of the machine, whatever happens
 
 fn expect_machine_has_live_settings() {

@@ -196,6 +196,7 @@ fn Session.run_command(
       @known_trial = state.settings().latest_trial_number()
       return trial_commands.status(state, now)
     }
+    :sync => return trial_commands.sync(state.settings(), now)
     :help => return help.list_commands(@mode) + help.hint
     :history => return list_history(operands)
     :quit => return @quit(live)

@@ -1,4 +1,4 @@
-// The commands about trials. One that changes anything is answered only once that's on disk.
+// The commands about trials and the machine. One that saves is answered only once that's on disk.
 import error
 import tasks
 import time
@@ -73,6 +73,18 @@ pub fn confirm(run: Run, operator: Str, trial: Int) -> Text {
 pub fn revert(run: Run, operator: Str) -> Text {
   number = save(run, :revert(operator))
   "Trial {number} is reverted.\n"
+}
+
+pub fn sync(settings: Settings, now: Now) -> Text {
+  if now.verdict is :not_needed { fail refusal("this server has no program to apply settings") }
+
+  // The confirmed settings would take the trial's place on the machine while it's still live.
+  if settings.running_trial(now) is some(trial) {
+    fail refusal("trial {trial.version.number} has to be confirmed or reverted first")
+  }
+
+  Machine.forget_given()
+  "The settings will be applied again.\n"
 }
 
 fn save(run: Run, request: Request) -> Int {

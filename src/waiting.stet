@@ -1,4 +1,4 @@
-// Waits for what a save, a trial's deadline or the end of the program's run may bring about.
+// Waits for what a save, a trial's deadline, a `sync` or the end of a run may bring about.
 import tasks
 import ./machine
 import ./state { database }
@@ -22,7 +22,7 @@ pub fn wait_until(run: Run, is_done: fn(Settings, Now) -> Bool) {
 
     time_left = settings.running_trial(now).map(trial => trial.ends - now.uptime) else forever
     _ = tasks.cancel_on_wake(
-      machine.run_ended,
+      machine.changed,
       () => news.key.wait_until(time_left, () => news.is_due()),
     )
   }
