@@ -735,7 +735,7 @@ test "a trial ends on time though the disk is full, and that's recorded once the
 // Edits and trials are the likeliest, so that drafts often outlive a change to what's live.
 fn random_command(edit rng: random.Rng) -> Command {
   item = Item.all[rng.below(2)]
-  match rng.below(20) {
+  match rng.below(21) {
     0..=3 => :set_mtu(item, 1500 + rng.below(2))
     4..=5 => :set_ssh_interface(item)
     6..=7 => :delete("interface {item.name}")
@@ -745,7 +745,8 @@ fn random_command(edit rng: random.Rng) -> Command {
     12 => :recall
     13..=16 => :trial
     17..=18 => :confirm
-    else => :revert
+    19 => :revert
+    else => :sync
   }
 }
 
@@ -770,8 +771,8 @@ fn ask_in_mode(connection: Str, command: Command, mode: Str) -> Text {
   reply
 }
 
-fn compare_with_model(seed: u32) -> Model {
-  var rng = random.new(seed), model = Model()
+fn compare_with_model(seed: u32, has_program: Bool) -> Model {
+  var rng = random.new(seed), model = Model(has_program)
   start_editing()
   for _ in 0..150 {
     event_count = model.history.size
@@ -813,7 +814,7 @@ test "two operators on three connections get the replies, settings and history o
   seed: u32,
 ) {
   with_server(() => {
-    _ = compare_with_model(seed)
+    _ = compare_with_model(seed, has_program: false)
     expect inputs().is_empty()
   })
 }
@@ -822,7 +823,7 @@ test "a program that always succeeds changes no reply, and gets the model's inpu
   with_installed_server(false, () => {
     every_run(succeeds_at_once)
     start_with_program()
-    model = compare_with_model(seed)
+    model = compare_with_model(seed, has_program: true)
     expect inputs() == model.inputs
   })
 }
@@ -1420,6 +1421,27 @@ test "sync is refused during a trial, which stays on the machine" {
   })
 }
 
+test "sync works once a trial is over, though its run is still being stopped and no write works" {
+  with_hostname_a(() => {
+    next_run(Script { ..hangs, ignores_signals: true })
+    expect try_hostname("b", "1100ms") == ""
+    set_disk_fault(:full)
+    expect visit("sync") == will_apply and hostnames_given() == "- a b"
+    wait(1m)
+    expect hostnames_given() == "- a b a"
+  })
+}
+
+test "a sync that's waiting for its turn gets its run before a later trial's" {
+  with_hostname_a(() => {
+    next_run(succeeds_in_10s)
+    for _ in 0..2 { expect ask("ann", "sync") == will_apply }
+    expect try_hostname("b") == ""
+    wait(1m)
+    expect send("ann", "").starts_with("Trial 2 is live.") and hostnames_given() == "- a a a b"
+  })
+}
+
 // ## What must hold of the machine, whatever happens
 
 fn expect_machine_has_live_settings() {
@@ -1446,8 +1468,9 @@ test "with an unreliable program, only what it accepted is confirmed, and status
     sign_in_to_edit("ann")
     _ = sign_in_on("again", "ann")
 
+    var runs_promised = 0
     for step in 0..40 {
-      match rng.below(6) {
+      match rng.below(7) {
         0..=1 => {
           _ = send("ann", "set sys host h{step}\ndiff\ntrial {1 + rng.below(6)}s\n")
         }
@@ -1455,6 +1478,10 @@ test "with an unreliable program, only what it accepted is confirmed, and status
         4 => {
           reply = send("again", "revert\n")
           expect reply.contains("is reverted.") or reply.contains("error: no trial is running")
+        }
+        5 => {
+          runs_begun = inputs().size
+          if send("again", "sync\n").contains(will_apply) { runs_promised = runs_begun + 1 }
         }
         else => wait(1ms * rng.below(4_000))
       }
@@ -1469,10 +1496,12 @@ test "with an unreliable program, only what it accepted is confirmed, and status
 
       if not reply.contains("live settings") and inputs() == runs {
         expect runs.last() == live and scripts[runs.size - 1].code == 0
+        expect runs.size >= runs_promised
       }
     }
 
     wait(2m)
+    expect inputs().size >= runs_promised
     expect_machine_has_live_settings()
   })
 }
@@ -1528,5 +1557,42 @@ test "a shutdown that meets a failure to restore records it once" {
     set_disk_fault(:ok)
     start_with_program()
     expect later_history() == [not_restored]
+  })
+}
+
+test "when a sync meets a trial, it's run first or refused, and the machine keeps the trial" {
+  with_hostname_a(() => {
+    _ = sign_in("bo")
+    enter("ann", ["set system hostname b"])
+    (_, reply) = simulate(only: [], () => {
+      tasks.all(() => ask("ann", "trial 5m"), () => ask("bo", "sync"))
+    })
+
+    close("bo")
+    wait(10s)
+    if reply.contains(will_apply) {
+      expect hostnames_given() == "- a a b"
+    } else {
+      expect reply.contains("error: trial 2 has to be") and hostnames_given() == "- a b"
+    }
+
+    expect_machine_has_live_settings()
+  })
+}
+
+test "a sync that meets the end of a run, or a shutdown, gets a run just if it was promised one" {
+  with_hostname_a(() => {
+    next_run(Script { steps: [:read_to_end, :sleep(1s)] })
+    expect ask("ann", "sync") == will_apply
+    (delay, is_stopping) = (each(0s, 899ms, 900ms, 2s), each(true, false))
+    (reply, _) = simulate(only: [], () => {
+      wait(delay)
+      tasks.all(() => ask("ann", "sync"), () => if is_stopping { send_sigterm() })
+    })
+
+    wait(10s)
+    is_promised = reply.contains(will_apply)
+    expect is_promised or is_stopping
+    expect hostnames_given() == if is_promised { "- a a a" } else { "- a a" }
   })
 }

@@ -20,6 +20,7 @@ pub type Command =
   | trial
   | confirm
   | revert
+  | sync
 
 pub fn Command.line(self) -> Text {
   match self {
@@ -27,7 +28,7 @@ pub fn Command.line(self) -> Text {
     :set_ssh_interface(item) => "set system ssh interface {item.name}"
     :delete(top) => "delete {top}"
     :trial => "trial 2m"
-    :diff | :discard | :recall | :confirm | :revert => "{self}"
+    :diff | :discard | :recall | :confirm | :revert | :sync => "{self}"
   }
 }
 
@@ -38,6 +39,7 @@ data Desk { edits: Edits = Edits {}, needs_review: Bool = false }
 data Trial { owner: Text, lines: Lines, edits: Edits, known_to: Set<Seat> }
 
 pub type Model {
+  has_program: Bool,
   confirmed: Lines = Map(),
   trial: Trial? = none,
   trial_count: Int = 0,
@@ -47,7 +49,7 @@ pub type Model {
   pub readonly inputs: List<Text> = [`{}`],  // what a program that always succeeds has been given
 }
 
-pub fn Model.new() -> Model { Model {} }
+pub fn Model.new(has_program: Bool) -> Model { Model { has_program } }
 
 fn is_under(place: Str, top: Str) -> Bool { "{place} ".starts_with("{top} ") }
 
@@ -123,6 +125,15 @@ pub fn Model.run(edit self, seat: Seat, command: Command) -> Text {
       if @trial is none { return "error: no trial is running" }
       @revert("{seat.operator} asked for that")
       return "Trial {@trial_count} is reverted."
+    }
+    :sync => {
+      if not @has_program { return "error: this server has no program to apply settings" }
+      if @trial is not none {
+        return "error: trial {@trial_count} has to be confirmed or reverted first"
+      }
+
+      @apply()
+      return "The settings will be applied again."
     }
   }
 

@@ -6,16 +6,7 @@ import net
 import system
 import tasks
 import server/listener { Connection }
-import ./client { ask, port, read_reply, sign_in, start_server, write_program }
-
-fn wait_until_applied(edit ann: Connection) {
-  for _ in 0..300 {
-    if not ask(edit ann, "status").contains("live settings") { return }
-    _ = tasks.sleep(100ms)
-  }
-
-  panic("the live settings were never applied")
-}
+import ./client { ask, port, read_reply, sign_in, start_server, wait_until_applied, write_program }
 
 // Tries her draft with a program that runs `body`, and leaves her with that draft again.
 fn check_trial(edit ann: Connection, body: Str, expected: Str) {

@@ -4,6 +4,7 @@ import exec
 import io
 import net
 import settings
+import tasks
 import server/listener { Connection }
 
 // Saves a shell script as ./apply.
@@ -60,4 +61,13 @@ pub fn sign_in(socket: net.Conn) -> Connection {
   _ = read_reply(edit connection)
   _ = ask(edit connection, "login 0123456789abcdef", "Signed in as ann.")
   connection
+}
+
+pub fn wait_until_applied(edit ann: Connection) {
+  for _ in 0..300 {
+    if not ask(edit ann, "status").contains("live settings") { return }
+    _ = tasks.sleep(100ms)
+  }
+
+  panic("the live settings were never applied")
 }

@@ -3,7 +3,9 @@ import exec
 import io
 import net
 import server/listener { Connection }
-import ./client { ask, port, read_to_prompt, sign_in, start_server, write_program }
+import ./client {
+  ask, port, read_to_prompt, sign_in, start_server, wait_until_applied, write_program,
+}
 
 // The largest tree: seven lists deep, with the longest names and values, and 10,000 entries.
 // Those are six outer items, and 526 inner ones that have 18 values each.
@@ -88,6 +90,16 @@ fn try_recalled_draft() {
   _ = ask(edit ann, "trial 1h", "Trial 4 is live.")
 }
 
+// The machine drifts, which here means that it loses its file, and she puts that right.
+fn sync_lost_file() {
+  socket = net.connect("127.0.0.1", port())
+  var ann = sign_in(socket)
+  wait_until_applied(edit ann)
+  io.remove("given")
+  _ = ask(edit ann, "sync", "The settings will be applied again.")
+  wait_until_applied(edit ann)
+}
+
 fn expect_given(letter: Str) {
   (given, value) = (io.read_text("given"), letter.repeat(1_000))
   if given.split('"').filter(part => part == value).size != item_count * values_per_item {
@@ -107,6 +119,8 @@ fn main() {
 
   write_program("cat > given")
   third = start_server(["--apply", "./apply"])
+  sync_lost_file()
+  expect_given("a")
   try_recalled_draft()
   expect_given("b")
   if exec.stop(third, :term, 30s) is not :exited(0) { panic("the server didn't stop cleanly") }
