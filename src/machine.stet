@@ -61,6 +61,12 @@ fn Progress.next_job(self, settings: Settings, now: Now) -> Job? {
     identical(job.tree, settings.live(now).tree)
   }
 
+  // **Syncing.** Whatever is live by then, the next run after a `sync` is of the confirmed
+  // settings.
+  claim if @given is none {
+    result is some(job) and not job.is_trial and identical(job.tree, settings.confirmed.tree)
+  }
+
   // It's given nothing unconfirmed but a trial that's still in time, under that trial's number.
   claim if result is some(job) {
     if job.is_trial {

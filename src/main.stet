@@ -20,6 +20,7 @@ import ./schema_file
 import ./session { Session }
 import ./state { database, save_change, store_options }
 import ./talk
+import ./trial_commands
 import ./uptime { Run }
 import ./watchdog
 
@@ -57,10 +58,13 @@ claim never uses saved_state.Store except [
 
 claim never uses talk.serve_operator except [talk.handle_connection]
 
-// No connection runs the program, and nothing but a run changes what's known of the machine.
+// No connection runs the program. Nothing but a run adds to what's known of the machine, and
+// nothing but a signed-in operator's `sync` forgets it.
 claim never uses programs except [applier.carry_out]
 claim never uses Machine.begin_run except [applier.carry_out]
 claim never uses Machine.end_run except [applier.carry_out]
+claim never uses Machine.forget_given except [trial_commands.sync]
+claim never uses Machine.forget_given except [talk.serve_operator]
 claim never uses applier.carry_out except [work_in_background]
 
 // The exit code is 2 for a bad option or schema, 3 if the data is in use, 4 if it's damaged, and 1

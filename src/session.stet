@@ -5,6 +5,7 @@ import ./commands { Command, Mode }
 import ./draft { Draft }
 import ./editing
 import ./help
+import ./machine { Machine }
 import ./refusal { refusal, Refusal }
 import ./review
 import ./schema { Schema }
@@ -152,6 +153,14 @@ fn Session.run_command(
   }
 
   claim command is :trial | :status or @known_trial == old @known_trial
+
+  // **Syncing.** It leaves her mode, her draft and her review alone, promises no run that it hasn't
+  // asked for, and never takes a live trial off the machine.
+  claim if command is :sync { identical(self, old self) }
+  claim if command is :sync and succeeds { Machine.forget_given called }
+  claim before Machine.forget_given() {
+    command is :sync and state.settings().running_trial(now) is none
+  }
 
   // Only these commands save anything, and each in her own name. What goes on trial is her draft as
   // it stands, along with what she reviewed it against.

@@ -76,6 +76,11 @@ pub fn revert(run: Run, operator: Str) -> Text {
 }
 
 pub fn sync(settings: Settings, now: Now) -> Text {
+  // **Syncing.** It's accepted just when there's a program and no trial is live, and it makes a run
+  // due just when it's accepted.
+  claim succeeds == (now.verdict is not :not_needed and settings.running_trial(now) is none)
+  claim if succeeds { Machine.forget_given called } else { Machine.forget_given never called }
+
   if now.verdict is :not_needed { fail refusal("this server has no program to apply settings") }
 
   // The confirmed settings would take the trial's place on the machine while it's still live.
