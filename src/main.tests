@@ -1564,8 +1564,15 @@ test "when a sync meets a trial, it's run first or refused, and the machine keep
   with_hostname_a(() => {
     _ = sign_in("bo")
     enter("ann", ["set system hostname b"])
+    delay = each(0s, 1ms, 50ms)
     (_, reply) = simulate(only: [], () => {
-      tasks.all(() => ask("ann", "trial 5m"), () => ask("bo", "sync"))
+      tasks.all(
+        () => ask("ann", "trial 5m"),
+        () => {
+          wait(delay)
+          ask("bo", "sync")
+        },
+      )
     })
 
     close("bo")
