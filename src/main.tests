@@ -1565,7 +1565,7 @@ test "when a sync meets a trial, it's run first or refused, and the machine keep
     _ = sign_in("bo")
     enter("ann", ["set system hostname b"])
     delay = each(0s, 1ms, 50ms)
-    (_, reply) = simulate(only: [], () => {
+    (_, heard_at_once) = simulate(only: [], () => {
       tasks.all(
         () => ask("ann", "trial 5m"),
         () => {
@@ -1575,8 +1575,9 @@ test "when a sync meets a trial, it's run first or refused, and the machine keep
       )
     })
 
-    close("bo")
     wait(10s)
+    reply = heard_at_once + send("bo", "")  // The simulation can hold it up for over a second.
+    close("bo")
     if reply.contains(will_apply) {
       expect hostnames_given() == "- a a b"
     } else {
