@@ -929,6 +929,8 @@ fn every_run(script: Script) { Exec.register(program_path, script) }
 fn next_run(script: Script) { Exec.register_once(program_path, script) }
 
 fn start_with_program(flags: [Text] = []) {
+  // If a simulation delays the end of a run's errors, the server takes that for a leftover service.
+  Exec.register("cat", Script {})
   usual: List<Text> = ["--listen", "127.0.0.1:8090", "--schema", "schema.json"]
   start(usual + ["--apply", program_path] + flags)
   wait(100ms)
@@ -949,7 +951,10 @@ fn with_program(scenario: fn()) {
   })
 }
 
-fn inputs() -> List<Text> { List.filled_by(Exec.calls.size, run => Exec.stdin_of(run)) }
+fn inputs() -> List<Text> {
+  starts = List.filled_by(Exec.calls.size, child => child)
+  starts.filter(child => Exec.calls[child] != ["cat"]).map(child => Exec.stdin_of(child))
+}
 
 // Returns the hostname that each run was given, or `-` for an empty tree.
 fn hostnames_given() -> Text {
