@@ -45,3 +45,52 @@ library starts or stops, or could fairly be wanted. The worst is first.
    accepted as `10.1.0.0/32`. `diff` and `show` have the `/32`, but `trial` doesn't need them.
 
 `sync` is refused during a trial, which the ticket doesn't ask for. NOTES.md has that question.
+
+## 2027-01-06, at a9f46c9
+**No bug found.** This review drove the built server where the one above didn't.
+
+Tried:
+- Short memory, with `STET_MEMORY` from 64M to 512M, and other operators' drafts filling it during a
+  trial of up to 9,800 long values. Connections closed as NOTES.md says, and each trial was undone.
+- Writes that failed for over a minute during a trial, by a limit on file size, and then worked. The
+  machine was restored, even with the log's pipe full, and the history caught up.
+- Floods of silent and noisy strangers at a trial's deadline, with 64 to 1,024 open files allowed.
+- 150 races between `trial`, `confirm` and SIGTERM. The machine always had what the next start showed.
+- Data from a real build from before `--apply` (e7c8bb0), with a trial running, and going back to it.
+- 42 changes of schema, among settings, sections, lists, references, choices and a new name.
+- 3,000 odd texts, through `show`, back into `set` and on to the program's JSON. All were unchanged.
+  Also 40,000 random lines, IPv6 forms, CRLF, a half-closed connection and odd values of `TOKENS`.
+- 51,000 trials, which overflow the history, and then a restart. 4,990 `delete`s took 2 seconds.
+- Programs that stop or kill themselves, want a terminal, exit with 0 once they've timed out, or
+  leave a process holding their input.
+
+Not tried: a disk that's really full, memory that the system itself refuses, and sudo.
+
+### For the owner to decide
+As above, each was seen and could hurt a user, but is the server library's way or could fairly be
+wanted. The worst is first.
+
+1. **A `confirm` that was sent ahead keeps a trial that cuts her off.** With a program that takes a
+   second, paste `trial 1m` and `confirm` together, and close the connection 0.3 seconds later. The
+   trial is confirmed when its run ends, though nothing was heard from her after it took effect.
+   Should a `confirm` count only if it arrives after the trial's reply?
+2. **A second Ctrl-C abandons the restoring.** Confirm the hostname `a`, try `b`, and send SIGINT
+   twice, half a second apart, with the same program. The server dies at once, and the machine keeps
+   `b`. Nothing is printed after the first to say why she should wait. A second SIGTERM is harmless.
+3. **A stop that signals the program too leaves the trial on the machine.** Revert `b`, and during
+   that run send SIGTERM to both the server and the program. The server doesn't retry, as NOTES.md
+   says, and exits with 0 while the machine keeps `b`. systemd signals all of a service's processes
+   by default (it wasn't tried). Should README.md say to signal only the server?
+4. **Mending a failed trial without `recall` loses its other edits.** Set an MTU and a hostname that
+   the program rejects, and enter `trial 5m`. After `error: trial 1 couldn't be applied`, set a good
+   hostname, and enter `trial 5m` and `confirm`. Only the hostname is kept, and `recall` has nothing.
+   A refused `trial` keeps her draft, and this error doesn't say that it's been emptied. Should it?
+5. **Numbered items are ordered as text.** A filter's rules 5, 10, 20 and 100 reach the program, and
+   `show`, as 10, 100, 20, 5. A program that installs them in the order given builds the wrong
+   firewall. README.md says nothing of order.
+6. **With few open files allowed, strangers can hold off a restore.** Under `ulimit -n 128`, open 300
+   connections a second that each send one wrong line and stay open. Twelve seconds past the deadline
+   the machine still had the trial. Under 64, `status` gave the reason as `couldn't be started`. It
+   didn't happen under 256 or 1,024.
+7. **A token with a space in it can't sign in.** The server starts with
+   `TOKENS='ann:correct horse battery staple'`, but that `login` gets `error: sign in first`.
