@@ -1,9 +1,7 @@
 # Notes
 
 ## Open questions about the spec
-- **What should `sync` do during a trial?** The ticket has it apply the confirmed settings, but the
-  trial's are the live ones then. That would break rule 7, and let her confirm a trial that the
-  machine no longer has. So here it's refused until the trial has been confirmed or has ended.
+None.
 
 ## Rules that must always hold
 1. An abbreviation is accepted only when it matches one command in the current mode.
@@ -64,6 +62,8 @@ Rules 7 to 11 are about a server that has `--apply`.
 - The history keeps the latest 100,000 events, and `history` shows 20 unless it's given a count.
 - After a start, a revert or a `sync`, the confirmed settings get one run before the next trial's.
   All the reverts and `sync`s that come before that run begins share it.
+- `sync` is refused during a trial, until that has been confirmed or has ended. The confirmed settings
+  would take the trial's place on the machine, against rule 7.
 - A run that's under way when `sync` comes doesn't count for it, but its failure, or its success
   after one, is reported as usual.
 - `sync` saves nothing, so it works when no write does. It leaves every draft, every review and what
