@@ -1609,3 +1609,33 @@ test "a sync that meets the end of a run, or a shutdown, gets a run just if it w
     expect hostnames_given() == if is_promised { "- a a a" } else { "- a a" }
   })
 }
+
+// ## Before the first trial
+
+const nothing_to_apply = "error: there are no settings to apply yet"
+
+test "a start with no data runs nothing, and the first input is the first trial's" {
+  with_program(() => {
+    expect sign_in("bo").ends_with("\nNo trial is running.")
+    expect ask("ann", "status") == "No trial is running."
+    expect ask("ann", "sync") == nothing_to_apply
+    send_sigterm()
+    start_with_program()
+    expect inputs().is_empty()
+
+    close("ann")
+    sign_in_to_edit("ann")
+    expect try_hostname("a").starts_with("Trial 1 is live.")
+    expect inputs() == [`{"system":{"hostname":"a"}}`]
+  })
+}
+
+test "undoing the first trial by a restart gives the empty tree, and sync then works" {
+  with_program(() => {
+    expect try_hostname("a", "1m").starts_with("Trial 1 is live.")
+    kill()
+    start_with_program()
+    expect hostnames_given() == "a -"
+    expect visit("sync") == will_apply and hostnames_given() == "a - -"
+  })
+}
