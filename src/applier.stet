@@ -11,6 +11,11 @@ import ./waiting { wait_until }
 pub fn apply_live_settings(take program: Program, run: Run) {
   claim never uses save_change
 
+  // It makes no run but one that's due.
+  claim before carry_out(job: job) {
+    last Machine.next_job returned due and identical(due, some(job))
+  }
+
   while not tasks.is_canceled() {
     if next_job(run.now()) is some(job) {
       carry_out(edit program, run, job)

@@ -55,6 +55,9 @@ fn Progress.verdict(self) -> Verdict { @latest_verdict }
 
 // Returns the run that's due, if one is.
 fn Progress.next_job(self, settings: Settings, now: Now) -> Job? {
+  // **A new server.** Its empty tree is nobody's choice, so no run is due before the first trial.
+  claim if result is not none { settings.latest_trial_number() > 0 }
+
   // **Applying.** A run is due until the machine has been given the live revision, with its tree.
   claim if result is none { @given == settings.revision(now) }
   claim if result is some(job) and job.revision == settings.revision(now) {
