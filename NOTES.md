@@ -11,15 +11,16 @@ None.
 4. The confirmed settings change only when I confirm my own trial in time, and then they stay.
 5. The differences that I review are all that my trial changes.
 6. Nobody sees or changes anything before signing in.
-7. Once things are quiet, the last settings that my machine was given are exactly the live ones. If
-   it didn't accept them, `status` says so.
+7. From the first trial on, once things are quiet, the last settings that my machine was given are
+   exactly the live ones. If it didn't accept them, `status` says so.
 8. I can't confirm a trial that my machine hasn't accepted.
 9. A program that fails, hangs, ignores its input or floods its output never keeps a trial live past
    its deadline, or stops me from signing in and reverting.
 10. `sync` never changes the confirmed settings, and never gives my machine a draft.
 11. When `sync` says that the settings will be applied again, a run begins after I asked.
+12. My machine is given nothing until a trial has been started on this data.
 
-Rules 7 to 11 are about a server that has `--apply`.
+Rules 7 to 12 are about a server that has `--apply`.
 
 ## Other rules
 - A name in full is accepted even if a longer name begins with it. Case matters.

@@ -1,5 +1,6 @@
 // What the machine has been given in this run of the server, and what it has to be given next.
-// None of it is saved, since each start gives it the confirmed settings afresh.
+// None of it is saved, since each start gives it the confirmed settings afresh, once there has been
+// a trial.
 import tasks
 import ./history { RestoreReport }
 import ./program { Outcome }
@@ -59,14 +60,19 @@ fn Progress.next_job(self, settings: Settings, now: Now) -> Job? {
   claim if result is not none { settings.latest_trial_number() > 0 }
 
   // **Applying.** A run is due until the machine has been given the live revision, with its tree.
-  claim if result is none { @given == settings.revision(now) }
+  claim if result is none and settings.latest_trial_number() > 0 {
+    @given == settings.revision(now)
+  }
+
   claim if result is some(job) and job.revision == settings.revision(now) {
     identical(job.tree, settings.live(now).tree)
   }
 
   // **Syncing.** Whatever is live by then, the next run after a `sync` is of the confirmed
-  // settings.
-  claim if @given is none {
+  // settings. There's no `sync` until the first trial is over.
+  spec trials_over =
+    settings.latest_trial_number() - (if settings.running_trial(now) is none { 0 } else { 1 })
+  claim if @given is none and trials_over > 0 {
     result is some(job) and not job.is_trial and identical(job.tree, settings.confirmed.tree)
   }
 
@@ -83,6 +89,8 @@ fn Progress.next_job(self, settings: Settings, now: Now) -> Job? {
     }
   }
 
+  if not settings.has_had_trial() { return none }
+
   live = settings.revision(now)
   if settings.running_trial(now) is none {
     return if @given != live or @time_to_retry(now) <= 0s {
@@ -95,8 +103,9 @@ fn Progress.next_job(self, settings: Settings, now: Now) -> Job? {
   if @given == live { return none }
 
   // However soon a trial follows a start, a revert or a `sync`, the confirmed settings run first.
+  // But the first trial has none to follow.
   before = Revision { trial_count: live.trial_count - 1, version_number: settings.confirmed.number }
-  if @given != before { return restoring(settings, before) }
+  if before.trial_count > 0 and @given != before { return restoring(settings, before) }
   Job { revision: live, tree: settings.live(now).tree, is_trial: true }
 }
 
@@ -159,10 +168,10 @@ fn Progress.drop_report(edit self) { _ = @reports.pop_front() }
 fn Progress.warning(self, live: Revision) -> Text {
   // It's never silent about settings that the machine hasn't accepted.
   claim if result.is_empty() {
-    @latest_verdict is :not_needed or (@given == live and @has_accepted)
+    @latest_verdict is :not_needed or live.trial_count == 0 or (@given == live and @has_accepted)
   }
 
-  if @latest_verdict is :not_needed { return "" }
+  if @latest_verdict is :not_needed or live.trial_count == 0 { return "" }
   if @failure is some(failure) {
     return "The machine may not have the live settings: {failure.why}\n"
   }

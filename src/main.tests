@@ -941,7 +941,7 @@ fn sign_in_to_edit(operator: Str) {
   enter(operator, ["configure"])
 }
 
-// The first run has succeeded, and Ann is editing.
+// The server has started with no data, and Ann is editing.
 fn with_program(scenario: fn()) {
   with_installed_server(false, () => {
     every_run(succeeds_at_once)
@@ -976,6 +976,14 @@ fn confirm_hostname(name: Str) {
   expect ask("ann", "confirm") == "Trial 1 is confirmed."
 }
 
+// The hostname `a` is confirmed, all runs have ended, and Ann is editing.
+fn with_hostname_a(scenario: fn()) {
+  with_program(() => {
+    confirm_hostname("a")
+    scenario()
+  })
+}
+
 fn undated_history() -> List<Text> {
   visit("history").lines().map(line => Text(line.cut(' ').1 else ""))
 }
@@ -986,13 +994,13 @@ test "the program gets the whole tree at a start and for a trial, and no run for
     enter("ann", ["set interface eth0 mtu 1500", "set interface eth1"])
     expect try_hostname(`"it's a lab"`)
       == "Trial 1 is live. It will be reverted unless you confirm it within 5m0s."
-    expect inputs() == [`{}`, tried]
+    expect inputs() == [tried]
 
     expect ask("ann", "confirm") == "Trial 1 is confirmed."
     wait(6m)
-    expect inputs() == [`{}`, tried] and visit("status").ends_with("trial 1 confirmed by ann")
+    expect inputs() == [tried] and visit("status").ends_with("trial 1 confirmed by ann")
     start_with_program(["--schema", each("schema.json", "smaller.json")])
-    expect inputs() == [`{}`, tried, tried]
+    expect inputs() == [tried, tried]
   })
 }
 
@@ -1003,16 +1011,16 @@ test "the machine gets the confirmed settings back at the deadline, even if no w
     close("ann")
     set_disk_fault(each(:ok, :full))
     wait(1_800ms)
-    expect hostnames_given() == "- a b"
+    expect hostnames_given() == "a b"
     wait(200ms)
-    expect hostnames_given() == "- a b a"
+    expect hostnames_given() == "a b a"
 
     set_disk_fault(:ok)
     wait(10s)
     sign_in_to_edit("ann")
     enter("ann", ["set system ssh interface eth9"])
     expect ask("ann", "trial 5m").ends_with("which doesn't exist")
-    expect hostnames_given() == "- a b a"
+    expect hostnames_given() == "a b a"
   })
 }
 
@@ -1023,25 +1031,26 @@ test "a revert that can't be saved leaves the trial on the machine until its dea
     set_disk_fault(:full)
     expect ask("ann", "revert") == not_saved
     wait(9s)
-    expect hostnames_given() == "- a b"
+    expect hostnames_given() == "a b"
     wait(1s)
-    expect hostnames_given() == "- a b a"
+    expect hostnames_given() == "a b a"
   })
 }
 
 test "neither listening nor a revert waits for the confirmed settings to be applied" {
-  with_installed_server(false, () => {
+  with_hostname_a(() => {
+    close("ann")
     every_run(succeeds_in_10s)
     start_with_program()
-    expect sign_in("ann").ends_with("No trial is running.{being_applied}")
+    expect sign_in("ann").ends_with("trial 1 confirmed by ann{being_applied}")
     wait(10s)
-    expect ask("ann", "status") == "No trial is running."
+    expect ask("ann", "status").ends_with("trial 1 confirmed by ann")
 
     enter("ann", ["configure"])
     next_run(succeeds_at_once)
-    _ = try_hostname("a")
+    _ = try_hostname("b")
     expect ask("ann", "revert\nstatus").ends_with("ann asked for that{being_applied}")
-    expect hostnames_given() == "- a -"
+    expect hostnames_given() == "a a b a"
   })
 }
 
@@ -1071,7 +1080,7 @@ test "a trial whose run fails is reverted at once, and can be recalled" {
     next_run(Script { code: 3, steps: [:read_to_end, :stderr("checking\nno such host\n")] })
     expect try_hostname("bad").lines()[0]
       == "error: trial 1 couldn't be applied: exit code 3: no such host"
-    expect hostnames_given() == "- bad -"
+    expect hostnames_given() == "bad -"
     expect undated_history() == [
       "trial 1 started by ann, for 5m0s",
       "trial 1 reverted: it couldn't be applied: exit code 3: no such host",
@@ -1086,13 +1095,13 @@ test "a failed trial is undone though no write works, and its true reason is rec
     expect try_hostname("bad", "10s") == ""
     set_disk_fault(:full)
     expect send("ann", "") == "error: trial 1 couldn't be applied: exit code 1\n[edit] "
-    expect hostnames_given() == "- bad -" and visit("show") == "Nothing is set."
+    expect hostnames_given() == "bad -" and visit("show") == "Nothing is set."
 
     wait(1m)
     set_disk_fault(:ok)
     wait(10s)
     expect undated_history()[1..] == ["trial 1 reverted: it couldn't be applied: exit code 1"]
-    expect hostnames_given() == "- bad -"
+    expect hostnames_given() == "bad -"
   })
 }
 
@@ -1106,9 +1115,9 @@ test "while a trial's run hangs, she can sign in and revert it, but not confirm 
     expect send("ann", "") == "error: trial 1 was reverted before it was applied\n[edit] "
 
     // Her next trial is saved before the hung run is killed, and waits for the restoring too.
-    expect hostnames_given() == "- slow"
+    expect hostnames_given() == "slow"
     expect try_hostname("next").starts_with("Trial 2 is live.")
-    expect hostnames_given() == "- slow - next"
+    expect hostnames_given() == "slow - next"
   })
 }
 
@@ -1126,18 +1135,19 @@ test "a hung run is ended by its timeout or its trial's deadline, whichever is f
     _ = ask("ann", "recall\ntrial 1s")
     expect send("ann", "").starts_with("error: trial 2 was reverted before it was applied\n")
     expect undated_history().last() == "trial 2 reverted: it wasn't confirmed in time"
-    expect hostnames_given() == "- slow - slow -"
+    expect hostnames_given() == "slow - slow -"
   })
 }
 
 test "a trial that ends while it waits for its turn is never run" {
-  with_installed_server(false, () => {
+  with_hostname_a(() => {
+    close("ann")
     every_run(succeeds_in_10s)
     start_with_program()
     sign_in_to_edit("ann")
-    expect try_hostname("a", "500ms").starts_with("error: trial 1 was reverted before")
+    expect try_hostname("b", "500ms").starts_with("error: trial 2 was reverted before")
     wait(1m)
-    expect hostnames_given() == "- -"
+    expect hostnames_given() == "a a a"
   })
 }
 
@@ -1155,16 +1165,16 @@ test "restoring is tried every five seconds until it works, and status warns unt
     fail_to_restore()
     expect ask("ann", "show") == "Nothing is set."
     wait(12s)
-    expect hostnames_given() == "- a - - -"
+    expect hostnames_given() == "a - - -"
     expect ask("ann", "status").ends_with("{may_not_have} exit code 1")
 
     every_run(succeeds_in_10s)
     wait(5s)
-    expect hostnames_given() == "- a - - - -"
+    expect hostnames_given() == "a - - - -"
     expect ask("ann", "status").ends_with("{may_not_have} exit code 1")
     wait(1m)
     expect not ask("ann", "status").contains("live settings")
-    expect hostnames_given() == "- a - - - -"
+    expect hostnames_given() == "a - - - -"
   })
 }
 
@@ -1173,9 +1183,9 @@ test "a retry comes five seconds after a run ends, and status has the latest rea
     fail_to_restore()
     every_run(hangs)
     wait(39s)
-    expect hostnames_given() == "- a - -" and visit("status").ends_with("{may_not_have} timed out")
+    expect hostnames_given() == "a - -" and visit("status").ends_with("{may_not_have} timed out")
     wait(1s)
-    expect hostnames_given() == "- a - - -"
+    expect hostnames_given() == "a - - -"
   })
 }
 
@@ -1185,21 +1195,23 @@ test "a new trial waits for a retry that's under way, and ends the retries" {
     next_run(Script { ..succeeds_in_10s, code: 1 })
     every_run(succeeds_at_once)
     wait(6s)
-    expect try_hostname("mended") == "" and hostnames_given() == "- a - -"
+    expect try_hostname("mended") == "" and hostnames_given() == "a - -"
     wait(1m)
     expect send("ann", "").starts_with("Trial 2 is live.")
-    expect hostnames_given() == "- a - - mended"
+    expect hostnames_given() == "a - - mended"
     expect ask("ann", "status").ends_with("+ system hostname mended")
   })
 }
 
 test "the server listens though the program doesn't exist" {
-  with_installed_server(false, () => {
+  with_server(() => {
+    prepare_draft()
+    close("ann")
     Exec.only_scripts = true
     start_with_program()
     expect sign_in("ann").ends_with("{may_not_have} couldn't be started")
     enter("ann", ["configure"])
-    expect try_hostname("a").lines()[0] == "error: trial 1 couldn't be applied: couldn't be started"
+    expect try_hostname("a").lines()[0] == "error: trial 2 couldn't be applied: couldn't be started"
   })
 }
 
@@ -1248,7 +1260,7 @@ test "the retries go on while no write works, and the history catches up in orde
     wait(10s)
     every_run(succeeds_at_once)
     wait(10s)
-    expect hostnames_given() == "- a - - -"
+    expect hostnames_given() == "a - - -"
 
     set_disk_fault(:ok)
     wait(10s)
@@ -1263,7 +1275,7 @@ test "a shutdown during a trial restores the machine, and so does the next start
     _ = try_hostname("b", "1h")
     is_told = each(true, false)
     if is_told { send_sigterm() } else { kill() }
-    given: Text = if is_told { "- a b a" } else { "- a b" }
+    given: Text = if is_told { "a b a" } else { "a b" }
     expect hostnames_given() == given
 
     start_with_program()
@@ -1282,7 +1294,7 @@ test "a shutdown stops a trial's hung run at once, and tries to restore just onc
     since = checkpoint()
     send_sigterm()
     expect since.exit_codes() == [0] and checkpoint().at - since.at < 2_000
-    expect hostnames_given() == "- slow -"
+    expect hostnames_given() == "slow -"
     expect send("ann", "").starts_with("error: the server was told to stop before trial 1 was")
 
     every_run(succeeds_at_once)
@@ -1300,7 +1312,7 @@ test "a shutdown just after a revert lets the restoring begin and finish" {
     since = checkpoint()
     send_sigterm()
     expect since.exit_codes() == [0] and checkpoint().at - since.at > 9_000
-    expect hostnames_given() == "- a -"
+    expect hostnames_given() == "a -"
   })
 }
 
@@ -1308,23 +1320,15 @@ test "a shutdown just after a revert lets the restoring begin and finish" {
 
 const will_apply = "The settings will be applied again."
 
-// The hostname `a` is confirmed, all runs have ended, and Ann is editing.
-fn with_hostname_a(scenario: fn()) {
-  with_program(() => {
-    confirm_hostname("a")
-    scenario()
-  })
-}
-
 test "sync gives the program the confirmed settings once more, and saves nothing" {
   with_hostname_a(() => {
     _ = sign_in("bo")
     before = ask("bo", "history\nstatus")
     set_disk_fault(each(:ok, :full))
     expect send("bo", "sync\n") == "{will_apply}\n[view] "
-    expect inputs()[2..] == [`{"system":{"hostname":"a"}}`]
+    expect inputs()[1..] == [`{"system":{"hostname":"a"}}`]
     wait(1m)
-    expect hostnames_given() == "- a a" and send("ann", "") == ""
+    expect hostnames_given() == "a a" and send("ann", "") == ""
     expect ask("bo", "history\nstatus") == before
   })
 }
@@ -1333,7 +1337,7 @@ test "sync leaves a draft as it is, and calls for no fresh diff" {
   with_hostname_a(() => {
     enter("ann", ["edit system", "set hostname b"])
     expect send("ann", "sync\n") == "{will_apply}\n[edit system] "
-    expect hostnames_given() == "- a a"
+    expect hostnames_given() == "a a"
     expect ask("ann", "show") == "system hostname b"
     expect ask("ann", "trial 5m")
       == "Trial 2 is live. It will be reverted unless you confirm it within 5m0s."
@@ -1348,14 +1352,14 @@ test "sync doesn't wait for its run, and all that come during a run share one mo
     expect ask("ann", "status").ends_with(being_applied)
     for operator in ["ann", "ann", "bo"] { expect ask(operator, "sync") == will_apply }
     wait(1_400ms)
-    expect hostnames_given() == "- a a"
+    expect hostnames_given() == "a a"
     wait(200ms)
-    expect hostnames_given() == "- a a a" and sign_in_on("later", "bo").ends_with(being_applied)
+    expect hostnames_given() == "a a a" and sign_in_on("later", "bo").ends_with(being_applied)
 
     wait(2s)
     expect ask("ann", "status").ends_with("trial 1 confirmed by ann")
     wait(1m)
-    expect hostnames_given() == "- a a a"
+    expect hostnames_given() == "a a a"
   })
 }
 
@@ -1369,11 +1373,11 @@ test "a sync that fails is a failure to restore, and another doesn't wait for th
     expect send("bo", "").ends_with("Z {not_restored}: no link\n[view] ")
 
     expect ask("ann", "sync").lines()[0] == will_apply
-    expect hostnames_given() == "- a a a"
+    expect hostnames_given() == "a a a"
     expect ask("ann", "status").ends_with(restored)
     wait(1m)
     close("bo")
-    expect hostnames_given() == "- a a a"
+    expect hostnames_given() == "a a a"
     expect later_history() == ["{not_restored}: no link", restored]
   })
 }
@@ -1383,9 +1387,9 @@ test "a sync that fails is retried every five seconds" {
     for _ in 0..2 { next_run(exits_with_1) }
     _ = ask("ann", "sync")
     wait(9s)
-    expect hostnames_given() == "- a a a" and later_history() == [not_restored]
+    expect hostnames_given() == "a a a" and later_history() == [not_restored]
     wait(1m)
-    expect hostnames_given() == "- a a a a" and later_history() == [not_restored, restored]
+    expect hostnames_given() == "a a a a" and later_history() == [not_restored, restored]
   })
 }
 
@@ -1394,7 +1398,7 @@ test "sync after a revert applies the confirmed settings, and leaves the edits t
     _ = try_hostname("b")
     expect ask("ann", "revert") == "Trial 2 is reverted."
     expect ask("ann", "sy") == will_apply
-    expect hostnames_given() == "- a b a a"
+    expect hostnames_given() == "a b a a"
     expect ask("ann", "recall") == "- system hostname a\n+ system hostname b"
   })
 }
@@ -1403,7 +1407,7 @@ test "sync takes no operands" {
   with_hostname_a(() => {
     expect ask("ann", "sync now") == "error: usage: sync"
     wait(1m)
-    expect hostnames_given() == "- a"
+    expect hostnames_given() == "a"
   })
 }
 
@@ -1421,8 +1425,8 @@ test "sync is refused during a trial, which stays on the machine" {
     expect visit("sync") == "error: trial 2 has to be confirmed or reverted first"
     wait(1m)
     _ = send("ann", "")
-    expect ask("ann", "confirm") == "Trial 2 is confirmed." and hostnames_given() == "- a b"
-    expect visit("sync") == will_apply and hostnames_given() == "- a b b"
+    expect ask("ann", "confirm") == "Trial 2 is confirmed." and hostnames_given() == "a b"
+    expect visit("sync") == will_apply and hostnames_given() == "a b b"
   })
 }
 
@@ -1431,9 +1435,9 @@ test "sync works once a trial is over, though its run is still being stopped and
     next_run(Script { ..hangs, ignores_signals: true })
     expect try_hostname("b", "1100ms") == ""
     set_disk_fault(:full)
-    expect visit("sync") == will_apply and hostnames_given() == "- a b"
+    expect visit("sync") == will_apply and hostnames_given() == "a b"
     wait(1m)
-    expect hostnames_given() == "- a b a"
+    expect hostnames_given() == "a b a"
   })
 }
 
@@ -1443,13 +1447,20 @@ test "a sync that's waiting for its turn gets its run before a later trial's" {
     for _ in 0..2 { expect ask("ann", "sync") == will_apply }
     expect try_hostname("b") == ""
     wait(1m)
-    expect send("ann", "").starts_with("Trial 2 is live.") and hostnames_given() == "- a a a b"
+    expect send("ann", "").starts_with("Trial 2 is live.") and hostnames_given() == "a a a b"
   })
 }
 
 // ## What must hold of the machine, whatever happens
 
+const no_trials = "There have been no trials."
+
 fn expect_machine_has_live_settings() {
+  if visit("history") == no_trials {
+    expect inputs().is_empty()
+    return
+  }
+
   live = visit("show").replace("Nothing is set.", "-").replace("system hostname ", "")
   expect hostnames_given().words().last() == live
 }
@@ -1492,14 +1503,16 @@ test "with an unreliable program, only what it accepted is confirmed, and status
       }
 
       runs = inputs()
-      reply = visit("status\nshow")
+      reply = visit("history 1\nstatus\nshow")
       hostname = reply.lines().last()?.strip_prefix("system hostname ")
       live = hostname.map(name => `{"system":{"hostname":"` + name + `"}}`) else `{}`
       if reply.contains("No trial is running.") and hostname is not none {
         expect runs.find(live) is some(first) and scripts[first].code == 0
       }
 
-      if not reply.contains("live settings") and inputs() == runs {
+      if reply.contains(no_trials) {
+        expect runs.is_empty() and runs_promised == 0 and not reply.contains("live settings")
+      } else if not reply.contains("live settings") and inputs() == runs {
         expect runs.last() == live and scripts[runs.size - 1].code == 0
         expect runs.size >= runs_promised
       }
@@ -1527,7 +1540,7 @@ test "when a run's end meets a confirm, a revert and the deadline, the machine g
     wait(10s)
     is_kept = confirm.contains("Trial 1 is confirmed.")
     expect not is_kept or code == 0
-    expect hostnames_given() == if is_kept { "- a" } else { "- a -" }
+    expect hostnames_given() == if is_kept { "a" } else { "a -" }
     expect_machine_has_live_settings()
   })
 }
@@ -1584,9 +1597,9 @@ test "when a sync meets a trial, it's run first or refused, and the machine keep
     reply = heard_at_once + send("bo", "")  // The simulation can hold it up for over a second.
     close("bo")
     if reply.contains(will_apply) {
-      expect hostnames_given() == "- a a b"
+      expect hostnames_given() == "a a b"
     } else {
-      expect reply.contains("error: trial 2 has to be") and hostnames_given() == "- a b"
+      expect reply.contains("error: trial 2 has to be") and hostnames_given() == "a b"
     }
 
     expect_machine_has_live_settings()
@@ -1606,7 +1619,7 @@ test "a sync that meets the end of a run, or a shutdown, gets a run just if it w
     wait(10s)
     is_promised = reply.contains(will_apply)
     expect is_promised or is_stopping
-    expect hostnames_given() == if is_promised { "- a a a" } else { "- a a" }
+    expect hostnames_given() == if is_promised { "a a a" } else { "a a" }
   })
 }
 

@@ -46,7 +46,7 @@ pub type Model {
   reverted: Edits? = none,
   desks: List<Desk> = Seat.all.map(_ => Desk {}),
   pub readonly history: List<Text> = [],
-  pub readonly inputs: List<Text> = [`{}`],  // what a program that always succeeds has been given
+  pub readonly inputs: List<Text> = [],  // what a program that always succeeds has been given
 }
 
 pub fn Model.new(has_program: Bool) -> Model { Model { has_program } }
@@ -128,6 +128,7 @@ pub fn Model.run(edit self, seat: Seat, command: Command) -> Text {
     }
     :sync => {
       if not @has_program { return "error: this server has no program to apply settings" }
+      if @trial_count == 0 { return "error: there are no settings to apply yet" }
       if @trial is not none {
         return "error: trial {@trial_count} has to be confirmed or reverted first"
       }
@@ -210,7 +211,7 @@ fn Model.ask_for_reviews(edit self) {
 pub fn Model.wait_for_deadline(edit self) { @revert("it wasn't confirmed in time") }
 
 pub fn Model.restart(edit self) {
-  if @trial is none { @apply() }
+  if @trial is none and @trial_count > 0 { @apply() }
   @revert("the server restarted before it was confirmed")
   @desks = Seat.all.map(_ => Desk {})
 }

@@ -45,6 +45,8 @@ pub fn Settings.new() -> Settings { Settings {} }
 
 pub fn Settings.latest_trial_number(self) -> Int { @trial_count }
 
+pub fn Settings.has_had_trial(self) -> Bool { @trial_count > 0 }
+
 pub fn Settings.running_trial(self, now: Now) -> read Trial? {
   if @trial is some(trial) and trial.lapse(now) is none { trial } else { none }
 }
