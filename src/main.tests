@@ -1652,3 +1652,37 @@ test "undoing the first trial by a restart gives the empty tree, and sync then w
     expect visit("sync") == will_apply and hostnames_given() == "a - -"
   })
 }
+
+// ## Hangups
+
+const usual_flags = "--listen 127.0.0.1:8090 --schema schema.json"
+
+fn start_in_terminal(flags: Str) -> scenarios.HostProcess {
+  server = scenarios.start_command("{usual_flags} {flags}", has_terminal: true)
+  wait(100ms)
+  server
+}
+
+test "after a hangup the server carries on, and undoes the trial at its deadline" {
+  with_installed_server(false, () => {
+    every_run(succeeds_at_once)
+    server = start_in_terminal("--apply {program_path}")
+    sign_in_to_edit("ann")
+    confirm_hostname("a")
+    expect try_hostname("b", "3s").starts_with("Trial 2 is live.")
+    server.signal(:hup)
+    expect visit("show") == "system hostname b" and hostnames_given() == "a b"
+    wait(3s)
+    expect hostnames_given() == "a b a" and later_history()[1..] == [expired]
+    server.signal(:term)
+    expect server.wait_for_exit(5s) == 0
+  })
+}
+
+test "without a program, a hangup ends the server" {
+  with_installed_server(false, () => {
+    server = start_in_terminal("")
+    server.signal(:hup)
+    expect server.wait_for_exit(1s) == 129
+  })
+}

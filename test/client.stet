@@ -15,18 +15,23 @@ pub fn write_program(body: Str) {
 
 pub fn port() -> net.Port { settings.port("PORT") else panic("PORT isn't set") }
 
-pub fn start_server(flags: [Text]) -> exec.Child {
+pub fn start_server(flags: [Text], has_terminal: Bool = false) -> exec.Child {
   program = Env.get("PROGRAM") else panic("PROGRAM isn't set")
   usual: List<Text> = ["--listen", "127.0.0.1:{port()}", "--schema", "schema.json"]
   command = exec.any_program(program, usual + flags)
   tokens = exec.EnvVar { name: "TOKENS", value: "ann:0123456789abcdef" }
   :started(server) = exec.start(command, exec.Start {
-    output: :pipe,
-    error: :inherit,
+    output: if has_terminal { :terminal } else { :pipe },
+    error: if has_terminal { :terminal } else { :inherit },
     settings: [tokens],
   }) else panic("the server didn't start")
 
-  if Exec.stream(server, :output)?.next() is none { panic("the server didn't start") }
+  output = Exec.stream(server, :output) else panic("its output can be read")
+  var printed = List<u8>()
+  while not printed.contains("listening on") {
+    if Net.read(output, edit printed, 4_096) is not :ok(_) { panic("the server didn't start") }
+  }
+
   server
 }
 

@@ -1,0 +1,65 @@
+// Runs the built server through mishaps that a trial could cause, and that mustn't leave the trial
+// on the machine.
+import exec
+import io
+import net
+import tasks
+import server/listener { Connection }
+import ./client { ask, port, sign_in, start_server, wait_until_applied, write_program }
+
+// The program notes each input, and ends once there's no file `held`.
+const notes_its_input = "cat >> given; while [ -e held ]; do sleep 0.1; done"
+
+fn hostnames_given() -> Text {
+  io.read_text("given").replace(`{"hostname":"`, " ").replace(`"}`, "").trim()
+}
+
+fn wait_until_given(hostnames: Str) {
+  for _ in 0..300 {
+    if hostnames_given() == hostnames { return }
+    _ = tasks.sleep(100ms)
+  }
+
+  panic("the program got `{hostnames_given()}`, and not `{hostnames}`")
+}
+
+fn as_ann<E>(work: fn(edit Connection) fails E) {
+  socket = net.connect("127.0.0.1", port())
+  var ann = sign_in(socket)
+  _ = ask(edit ann, "configure")
+  work(edit ann)
+}
+
+// The terminal closes during the trial's own run.
+fn check_closed_terminal() {
+  server = start_server(["--apply", "./apply"], has_terminal: true)
+  as_ann(ann => {
+    for line in ["set hostname a", "trial 1m", "confirm", "set hostname b"] {
+      _ = ask(edit ann, line)
+    }
+
+    io.save("held", "")
+    ann.send("trial 3s\n")
+    wait_until_given("a b")
+  })
+
+  Net.close(Exec.stream(server, :output) else panic("it has a terminal"))
+  _ = tasks.sleep(300ms)
+  io.remove("held")
+  wait_until_given("a b a")
+  as_ann(ann => {
+    wait_until_applied(edit ann)
+    while not ask(edit ann, "history").contains("trial 2 reverted") { _ = tasks.sleep(100ms) }
+    if not ask(edit ann, "history").ends_with("trial 2 reverted: it wasn't confirmed in time\n") {
+      panic("the hangup ended the trial")
+    }
+  })
+
+  if exec.stop(server, :term, 30s) is not :exited(0) { panic("the server didn't stop cleanly") }
+}
+
+fn main() {
+  io.save("schema.json", `[{"name":"hostname","type":"text"}]`)
+  write_program(notes_its_input)
+  check_closed_terminal()
+}
