@@ -19,8 +19,9 @@ None.
 10. `sync` never changes the confirmed settings, and never gives my machine a draft.
 11. When `sync` says that the settings will be applied again, a run begins after I asked.
 12. My machine is given nothing until a trial has been started on this data.
+13. A hangup doesn't leave an unconfirmed trial on my machine, so long as the program works.
 
-Rules 7 to 12 are about a server that has `--apply`.
+Rules 7 to 13 are about a server that has `--apply`.
 
 ## Other rules
 - A name in full is accepted even if a longer name begins with it. Case matters.

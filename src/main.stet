@@ -6,8 +6,10 @@
 import cli
 import net
 import settings
+import sockets
 import system
 import tasks
+import unix
 import server/config
 import server/listener
 import server/saved_state
@@ -76,10 +78,15 @@ fn main() {
   schema = load_schema(options.schema.path())
   folder: Path = options.data?.path() else "data"
   program = options.apply.map(path => Program(path.setting(), options.apply_timeout))
-  with saved_state.Store = database.open_in(folder, store_options),
-      Machine = Progress(has_program: program is not none) {
-    database.upkeep().run(() => serve(options.listen, schema, tokens, program))
-  }
+
+  // A trial may drop the very session that the server runs in, and still has to be undone.
+  ignored: List<unix.SignalKind> = if program is none { [] } else { [:hup] }
+  sockets.ignore_signals(ignored, () => {
+    with saved_state.Store = database.open_in(folder, store_options),
+        Machine = Progress(has_program: program is not none) {
+      database.upkeep().run(() => serve(options.listen, schema, tokens, program))
+    }
+  })
 }
 
 fn load_schema(file: Path) -> Schema {
