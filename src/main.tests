@@ -1686,3 +1686,45 @@ test "without a program, a hangup ends the server" {
     expect server.wait_for_exit(1s) == 129
   })
 }
+
+// ## A confirm that's sent ahead
+
+const succeeds_in_1s = Script { steps: [:read_to_end, :sleep(1s)] }
+const second_is_live = "Trial 2 is live. It will be reverted unless you confirm it within 1m0s."
+const sent_ahead = "error: that confirm was sent before trial 2 was live, so enter it again"
+
+test "a pasted confirm doesn't keep a trial that cuts her off" {
+  with_hostname_a(() => {
+    every_run(succeeds_in_1s)
+    enter("ann", ["set system hostname b"])
+    _ = write_bytes("ann", "trial 3s\nconfirm\n", 300ms)
+    close("ann")
+    wait(2_600ms)
+    expect hostnames_given() == "a b"
+    wait(200ms)
+    expect hostnames_given() == "a b a" and later_history()[1..] == [expired]
+  })
+}
+
+test "a pasted confirm is refused, and she can enter it again" {
+  with_hostname_a(() => {
+    every_run(succeeds_in_1s)
+    enter("ann", ["set system hostname b"])
+    expect write_bytes("ann", "trial 1m\nstatus\nconfi\n", 2s).bytes().utf8_lossy().lines() == [
+      second_is_live,
+      "[edit] Trial 2 is live, and ann has 59s left to confirm it:",
+      "- system hostname a",
+      "+ system hostname b",
+      "[edit] {sent_ahead}",
+      "[edit] ",
+    ]
+    expect ask("ann", "confirm") == "Trial 2 is confirmed."
+  })
+}
+
+test "without a program, a pasted confirm keeps the trial" {
+  with_server(() => {
+    prepare_draft()
+    expect ask("ann", "trial 1m\nstatus\nconfi").ends_with("\nTrial 2 is confirmed.")
+  })
+}
