@@ -1728,3 +1728,61 @@ test "without a program, a pasted confirm keeps the trial" {
     expect ask("ann", "trial 1m\nstatus\nconfi").ends_with("\nTrial 2 is confirmed.")
   })
 }
+
+// What she may send behind `trial`. A `pause` ends one write, and begins another a little later.
+type Ahead = confirm | confi | quoted | status | blank | nonsense | second_trial | bulk | pause
+
+fn Ahead.text(self) -> Text {
+  match self {
+    :confirm | :confi | :status | :nonsense => "{self}\n"
+    :quoted => " 'confir'\r\n"
+    :blank => "\n"
+    :second_trial => "trial 1h\n"
+    :bulk => "{" ".repeat(4_000)}\n".repeat(3)
+    :pause => ""
+  }
+}
+
+type LinesAhead = List<Ahead> where it.size <= 20
+
+test "every confirm that arrives before the trial's reply is refused, and no later one is" (
+  lines: LinesAhead,
+  is_cut_off: Bool,
+) {
+  with_hostname_a(() => {
+    every_run(succeeds_in_1s)
+    enter("ann", ["set system hostname b"])
+    var unsent: Text = "trial 1m\n"
+    for line in lines + [:confirm, :pause] {
+      unsent += line.text()
+      if line is :pause {
+        expect write_bytes("ann", replace(edit unsent, ""), 40ms).bytes() == ""
+      }
+    }
+
+    if is_cut_off {
+      close("ann")
+      wait(62s)
+      expect hostnames_given() == "a b a" and later_history()[1..] == [expired]
+    } else {
+      replies = send("ann", "")
+      confirm_count = lines.count(line => line is :confirm | :confi | :quoted) + 1
+      expect replies.starts_with(second_is_live) and replies.count(sent_ahead) == confirm_count
+      expect ask("ann", "confirm") == "Trial 2 is confirmed."
+    }
+  })
+}
+
+test "whatever fails, a confirm that's waiting behind its trial doesn't keep it" {
+  with_hostname_a(() => {
+    enter("ann", ["set system hostname b"])
+    simulate(() => {
+      _ = send("ann", "trial 2s\nconfirm\nstatus\nconfirm\n")
+      wait(3s)
+    })
+
+    wait(2m)
+    expect visit("show") == "system hostname a"
+    expect_machine_has_live_settings()
+  })
+}
