@@ -20,8 +20,9 @@ None.
 11. When `sync` says that the settings will be applied again, a run begins after I asked.
 12. My machine is given nothing until a trial has been started on this data.
 13. A hangup doesn't leave an unconfirmed trial on my machine, so long as the program works.
+14. A `confirm` that was already waiting behind my `trial` never keeps it.
 
-Rules 7 to 13 are about a server that has `--apply`.
+Rules 7 to 14 are about a server that has `--apply`.
 
 ## Other rules
 - A name in full is accepted even if a longer name begins with it. Case matters.
@@ -44,6 +45,8 @@ Rules 7 to 13 are about a server that has `--apply`.
 - A `confirm` is for the trial that its connection last started, or was shown by `status` or on
   signing in. So one that's held up can't keep a later trial, and a connection that was already open
   needs `status` before it can confirm a trial from another. `revert` ends whichever is running.
+- A `confirm` was sent ahead if its newline arrived before the trial's reply was sent. If over 8 MiB
+  was waiting by then, all that she sends counts as sent ahead until the backlog is under that.
 - A `confirm` counts from when its turn to be saved comes, even if saving it runs past the deadline.
   Until it's saved, others see the older settings and the machine is given them. It's then given
   the newly confirmed ones again.

@@ -1550,7 +1550,12 @@ test "whatever fails during a trial, the machine ends up with the live settings"
     enter("ann", ["set system hostname a"])
     ending = each("confirm", "revert")
     simulate(() => {
-      _ = send("ann", "trial 2s\n{ending}\n")
+      if ending == "revert" {
+        _ = send("ann", "trial 2s\nrevert\n")
+      } else {
+        for line in ["trial 2s", "confirm"] { _ = send("ann", "{line}\n") }
+      }
+
       wait(3s)
     })
 
@@ -1729,6 +1734,15 @@ test "without a program, a pasted confirm keeps the trial" {
   })
 }
 
+test "a confirm can't keep the second of two trials that were pasted with it" {
+  with_program(() => {
+    lines = ["set sys host a", "trial 1m", "revert", "set sys host b", "trial 1m", "confirm"]
+    expect ask("ann", lines.join("\n")).lines()[1..]
+      == ["Trial 1 is reverted.", second_is_live, sent_ahead]
+    expect ask("ann", "confirm") == "Trial 2 is confirmed."
+  })
+}
+
 // What she may send behind `trial`. A `pause` ends one write, and begins another a little later.
 type Ahead = confirm | confi | quoted | status | blank | nonsense | second_trial | bulk | pause
 
@@ -1738,11 +1752,12 @@ fn Ahead.text(self) -> Text {
     :quoted => " 'confir'\r\n"
     :blank => "\n"
     :second_trial => "trial 1h\n"
-    :bulk => "{" ".repeat(4_000)}\n".repeat(3)
+    :bulk => "{" ".repeat(3_000)}\n"
     :pause => ""
   }
 }
 
+// They fit in the 64 KB that a scene's network delivers to a server that isn't reading.
 type LinesAhead = List<Ahead> where it.size <= 20
 
 test "every confirm that arrives before the trial's reply is refused, and no later one is" (
@@ -1770,6 +1785,23 @@ test "every confirm that arrives before the trial's reply is refused, and no lat
       expect replies.starts_with(second_is_live) and replies.count(sent_ahead) == confirm_count
       expect ask("ann", "confirm") == "Trial 2 is confirmed."
     }
+  })
+}
+
+test "a confirm is refused though it's behind 100 KB of other lines" {
+  with_hostname_a(() => {
+    enter("ann", ["set system hostname b"])
+    expect ask("ann", "trial 1m\n{Ahead.bulk.text().repeat(34)}confirm")
+      == "{second_is_live}\n{sent_ahead}"
+    expect ask("ann", "confirm") == "Trial 2 is confirmed."
+  })
+}
+
+test "a confirm that's ended after the trial's reply keeps the trial" {
+  with_hostname_a(() => {
+    enter("ann", ["set system hostname b"])
+    expect send("ann", "trial 1m\nstatus\nconfirm").starts_with(second_is_live)
+    expect ask("ann", "") == "Trial 2 is confirmed."
   })
 }
 

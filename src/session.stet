@@ -29,6 +29,8 @@ pub type Session {
   // for `status`. A notice doesn't count, since it can cross with a line that she has already sent.
   known_trial: Int,
   unanswered_trial: StartedTrial? = none,
+  // How many of the lines that are still to be answered arrived before her latest trial's reply.
+  pub readonly lines_sent_ahead: Size = 0,
   pub readonly has_quit: Bool = false,
 }
   claim every method { @operator == old @operator }
@@ -38,6 +40,10 @@ pub type Session {
 
   claim every method except [respond, run_line, run_command, start_trial] {
     @known_trial == old @known_trial
+  }
+
+  claim every method except [respond, note_lines_sent_ahead] {
+    @lines_sent_ahead == old @lines_sent_ahead
   }
 
 // Returns the session and its first words. They say what became of the latest trial, since she may
@@ -67,6 +73,9 @@ pub fn Session.take_notices(edit self) -> Text {
 // can't be in `respond`, which holds the saved state.
 pub fn Session.take_unanswered_trial(edit self) -> StartedTrial? { @unanswered_trial.take() }
 
+// Her next `count` lines don't show that she can still reach the machine, so they can't confirm.
+pub fn Session.note_lines_sent_ahead(edit self, count: Size) { @lines_sent_ahead = count }
+
 pub fn Session.prompt(self) -> Text {
   match @mode {
     :viewing => "[view] "
@@ -83,10 +92,16 @@ pub fn Session.respond(edit self, schema: Schema, run: Run, line: [u8]) -> Text 
     }
   }
 
+  // Each line counts once, whatever it is.
+  claim @lines_sent_ahead == max(old @lines_sent_ahead - 1, 0)
+
   state = database.state()
-  @run_line(schema, run, state.value, run.now(), line) catch Refusal(refused) {
+  reply = @run_line(schema, run, state.value, run.now(), line) catch Refusal(refused) {
     "error: {refused.message}\n"
   }
+
+  if @lines_sent_ahead > 0 { @lines_sent_ahead -= 1 }
+  reply
 }
 
 fn Session.run_line(
@@ -171,8 +186,10 @@ fn Session.run_command(
         and identical(proposal.draft, old @draft)
         and proposal.reviewed == old @reviewed
         and identical(proposal.schema, schema)
-      :confirm(by, trial) =>
-        command is :confirm and by == old @operator and trial == old @known_trial
+      :confirm(by, trial, was_sent_ahead) => command is :confirm
+        and by == old @operator
+        and trial == old @known_trial
+        and was_sent_ahead == (old @lines_sent_ahead > 0)
       :revert(by) => command is :revert and by == old @operator
       :record_lapse | :record_report(_) => false
     }
@@ -198,7 +215,7 @@ fn Session.run_command(
     }
     :discard => @draft = Draft()
     :trial => return @start_trial(schema, run, operands)
-    :confirm => return trial_commands.confirm(run, @operator, @known_trial)
+    :confirm => return trial_commands.confirm(run, @operator, @known_trial, @lines_sent_ahead > 0)
     :revert => return trial_commands.revert(run, @operator)
     :recall => return @recall(live, revision, state.reverted_draft(now))
     :status => {

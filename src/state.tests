@@ -34,10 +34,12 @@ fn revert_quietly(edit state: State) -> Int {
   1
 }
 
-fn confirm_quietly(edit state: State) -> Int { state.saved_settings.confirm("ann", 1, at(1s)) }
+fn confirm_quietly(edit state: State) -> Int {
+  state.saved_settings.confirm("ann", 1, was_sent_ahead: false, at(1s))
+}
 
 test "the rules allow each way in which a trial ends" {
-  expect is_allowed(state => apply_at(edit state, :confirm("ann", 1), 1s))
+  expect is_allowed(state => apply_at(edit state, :confirm("ann", 1, was_sent_ahead: false), 1s))
   expect is_allowed(state => apply_at(edit state, :revert("bo"), 1s))
   expect is_allowed(state => apply_at(edit state, :record_lapse, 1m))
   expect is_allowed(state => start_at(edit state, 1m))

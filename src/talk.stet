@@ -9,6 +9,7 @@ import ./state { database }
 import ./uptime { Run }
 
 const max_line_size = 4_096
+const max_read_ahead = 8 << 20    // so that a flood behind a `trial` can't use up the memory
 const operator_idle_timeout = 1h  // Until she has signed in, the listener's minute applies.
 
 pub const options: listener.Options = listener.Options {
@@ -55,14 +56,42 @@ fn sign_in(edit connection: listener.Connection, tokens: config.Tokens) -> Text?
 fn serve_operator(edit connection: listener.Connection, schema: Schema, run: Run, operator: Str) {
   var (session, welcome) = sessions.begin(operator, run)
   connection.send(welcome)
+  var has_more_ahead = false
   while not session.has_quit {
     connection.send(session.take_notices() + session.prompt())
     line = wait_for_line(edit connection, edit session)
     connection.send(session.respond(schema, run, line))
     if session.take_unanswered_trial() is some(trial) {
       connection.flush()  // The replies to her earlier lines needn't wait too.
-      connection.send(trial.wait_for_reply(run))
+      reply = trial.wait_for_reply(run)
+      has_more_ahead = note_waiting_lines(edit connection, edit session)
+      connection.send(reply)
+
+      // If the reply were held back, lines that weren't counted could get ahead of it.
+      if Net.peek(connection.socket) is not :broken { connection.flush() }
+    } else if has_more_ahead and session.lines_sent_ahead == 0 {
+      has_more_ahead = note_waiting_lines(edit connection, edit session)
     }
+  }
+}
+
+// Counts all the lines that have arrived as sent ahead, including those that the system still
+// holds. Returns true if some had to be left there, to be counted once these have been answered.
+fn note_waiting_lines(edit connection: listener.Connection, edit session: Session) -> Bool {
+  has_more = not buffer_all_input(edit connection)
+  whole_lines = connection.buffered().count(byte => byte == '\n')
+  session.note_lines_sent_ahead(if has_more { whole_lines + 1 } else { whole_lines })
+  has_more
+}
+
+// Returns false if there's too much, or the connection is broken. To read or write a broken one
+// would lose the lines that are buffered, and one of those may be a `revert`.
+fn buffer_all_input(edit connection: listener.Connection) -> Bool {
+  loop {
+    input = Net.peek(connection.socket)
+    if input is :quiet { return true }
+    if input is :broken or connection.buffered_size() >= max_read_ahead { return false }
+    connection.fill_buffer() catch :closed { return true }
   }
 }
 

@@ -65,8 +65,8 @@ fn bad_length() -> Refusal {
   refusal("a trial needs a length of time, such as 90s, 5m or 1h30m")
 }
 
-pub fn confirm(run: Run, operator: Str, trial: Int) -> Text {
-  number = save(run, :confirm(operator, trial))
+pub fn confirm(run: Run, operator: Str, trial: Int, was_sent_ahead: Bool) -> Text {
+  number = save(run, :confirm(operator, trial, was_sent_ahead))
   "Trial {number} is confirmed.\n"
 }
 

@@ -107,17 +107,24 @@ pub fn Settings.start(
 }
 
 // `number` is the trial that she means, so that a `confirm` that came too late for one can't keep
-// the next. Returns that number.
-pub fn Settings.confirm(edit self, operator: Str, number: Int, now: Now) -> Int {
+// the next. Returns that number. A `confirm` was sent ahead if it arrived before its trial's reply.
+pub fn Settings.confirm(
+  edit self,
+  operator: Str,
+  number: Int,
+  was_sent_ahead: Bool,
+  now: Now,
+) -> Int {
   // **Confirming.** It works exactly for her own trial, in time and once the machine has accepted
-  // it, and keeps just what was live.
+  // it, unless it was sent ahead. It keeps just what was live.
   claim succeeds
     == (old @trial is some(trial)
       and trial.version.number == number
       and trial.owner == operator
       and trial.run_id == now.run_id
       and now.uptime < trial.ends
-      and (now.verdict is :not_needed or now.verdict == :accepted(number)))
+      and (now.verdict is :not_needed or now.verdict == :accepted(number))
+      and not was_sent_ahead)
   claim if succeeds {
     @trial is none and identical(@confirmed, (old self).live(now))
   }
@@ -134,6 +141,10 @@ pub fn Settings.confirm(edit self, operator: Str, number: Int, now: Now) -> Int 
     fail refusal(
       "trial {trial.version.number} began on another connection, so check `status` first"
     )
+  }
+
+  if was_sent_ahead {
+    fail refusal("that confirm was sent before trial {number} was live, so enter it again")
   }
 
   @confirmed = trial.version

@@ -11,7 +11,7 @@ const first_lines: [Str] = ["interface eth0", "system ssh interface eth0"]
 fn confirmed_once() -> Settings {
   var settings = Settings()
   expect settings.start(example_schema(), draft_with(first_lines), "ann", 10s, at(0s)) == 1
-  expect settings.confirm("ann", 1, at(1s)) == 1
+  expect settings.confirm("ann", 1, was_sent_ahead: false, at(1s)) == 1
   settings
 }
 
@@ -32,28 +32,49 @@ test "a trial is live until its deadline, and only in the run that began it" {
 
 test "only its owner confirms a trial, and only in time" {
   var settings = on_trial()
-  expect settings.confirm("bo", 2, at(101s)) fails Refusal {
+  expect settings.confirm("bo", 2, was_sent_ahead: false, at(101s)) fails Refusal {
     message: "only ann can confirm this trial",
   }
 
-  expect settings.confirm("ann", 2, at(160s)) fails Refusal { message: "no trial is running" }
-  expect settings.confirm("ann", 2, at(101s, "second")) fails Refusal { .. }
-  expect settings.confirm("ann", each(1, 3), at(101s)) fails Refusal { .. }
-  expect settings.confirm("ann", 2, at(160s - 1us)) == 2
+  expect settings.confirm("ann", 2, was_sent_ahead: false, at(160s)) fails Refusal {
+    message: "no trial is running",
+  }
+
+  expect settings.confirm("ann", 2, was_sent_ahead: false, at(101s, "second")) fails Refusal { .. }
+  expect settings.confirm("ann", each(1, 3), was_sent_ahead: false, at(101s)) fails Refusal { .. }
+  expect settings.confirm("ann", 2, was_sent_ahead: false, at(160s - 1us)) == 2
   expect settings.live(at(1h, "second")).tree.size == 3
 }
 
 test "a trial can be confirmed only once the machine has accepted that very one" {
   var settings = on_trial()
   waiting = Now { ..at(101s), verdict: each(:none_yet, :accepted(1), :rejected(1, "timed out")) }
-  expect settings.confirm("ann", 2, waiting) fails Refusal {
+  expect settings.confirm("ann", 2, was_sent_ahead: false, waiting) fails Refusal {
     message: "trial 2 is still being applied",
   }
 
   rejected = Now { ..waiting, verdict: :rejected(2, "timed out") }
   expect settings.live(rejected).tree.value == tree_with(first_lines)
-  expect settings.confirm("ann", 2, rejected) fails Refusal { message: "no trial is running" }
-  expect settings.confirm("ann", 2, Now { ..waiting, verdict: :accepted(2) }) == 2
+  expect settings.confirm("ann", 2, was_sent_ahead: false, rejected) fails Refusal {
+    message: "no trial is running",
+  }
+
+  expect settings.confirm("ann", 2, was_sent_ahead: false, Now { ..waiting, verdict: :accepted(2) })
+    == 2
+}
+
+test "having been sent ahead is the last reason to refuse a confirm" {
+  var settings = on_trial()
+  for (operator, number, now, reason) in [
+    ("ann", 2, at(160s), "no trial is running"),
+    ("ann", 2, Now { ..at(101s), verdict: :none_yet }, "is still being applied"),
+    ("bo", 2, at(101s), "only ann can confirm"),
+    ("ann", 1, at(101s), "began on another connection"),
+    ("ann", 2, at(101s), "was sent before trial 2 was live"),
+  ] {
+    expect settings.confirm(operator, number, was_sent_ahead: true, now) fails Refusal(refused)
+      and refused.message.contains(reason)
+  }
 }
 
 test "there's one trial at a time, and a reverted one's number isn't used again" {
