@@ -1818,3 +1818,57 @@ test "whatever fails, a confirm that's waiting behind its trial doesn't keep it"
     expect_machine_has_live_settings()
   })
 }
+
+// ## A start that can't listen
+
+fn start_on_taken_port(flags: Str = "") -> scenarios.HostProcess {
+  scenarios.listen_at("squatter", 8099)
+  scenarios.start_command(
+    "--listen 127.0.0.1:8099 --schema schema.json --apply {program_path} {flags}"
+  )
+}
+
+fn kill_during_second_trial() {
+  expect try_hostname("b", "1m") == second_is_live
+  kill()
+}
+
+test "a start that can't listen restores the machine, and exits once that run has ended" {
+  with_hostname_a(() => {
+    kill_during_second_trial()
+    next_run(succeeds_in_10s)
+    server = start_on_taken_port()
+    expect server.wait_for_exit(9s) is none
+    expect server.wait_for_exit(2s) == 1 and hostnames_given() == "a b a"
+
+    start_with_program()
+    expect later_history() == [started, restarted]
+  })
+}
+
+test "a start that can't listen records a run that fails, and doesn't retry it" {
+  with_hostname_a(() => {
+    kill_during_second_trial()
+    next_run(exits_with_1)
+    expect start_on_taken_port().wait_for_exit(1s) == 1 and hostnames_given() == "a b a"
+
+    start_with_program()
+    expect later_history() == [started, restarted, not_restored]
+  })
+}
+
+test "a start that can't listen runs nothing if its options or its schema are refused" {
+  with_hostname_a(() => {
+    kill_during_second_trial()
+    server = start_on_taken_port(each("--apply-timeout 0s", "--schema twice.json"))
+    expect server.wait_for_exit(1s) == 2 and hostnames_given() == "a b"
+  })
+}
+
+test "a second server on the same data and port runs nothing" {
+  with_hostname_a(() => {
+    expect try_hostname("b", "1m") == second_is_live
+    expect run_command("{usual_flags} --apply {program_path}").exit_code == 3
+    expect ask("ann", "confirm") == "Trial 2 is confirmed." and hostnames_given() == "a b"
+  })
+}

@@ -15,7 +15,7 @@ pub fn write_program(body: Str) {
 
 pub fn port() -> net.Port { settings.port("PORT") else panic("PORT isn't set") }
 
-pub fn start_server(flags: [Text], has_terminal: Bool = false) -> exec.Child {
+pub fn launch_server(flags: [Text], has_terminal: Bool = false) -> exec.Child {
   program = Env.get("PROGRAM") else panic("PROGRAM isn't set")
   usual: List<Text> = ["--listen", "127.0.0.1:{port()}", "--schema", "schema.json"]
   command = exec.any_program(program, usual + flags)
@@ -26,6 +26,12 @@ pub fn start_server(flags: [Text], has_terminal: Bool = false) -> exec.Child {
     settings: [tokens],
   }) else panic("the server didn't start")
 
+  server
+}
+
+// Returns once it's listening.
+pub fn start_server(flags: [Text], has_terminal: Bool = false) -> exec.Child {
+  server = launch_server(flags, has_terminal)
   output = Exec.stream(server, :output) else panic("its output can be read")
   var printed = List<u8>()
   while not printed.contains("listening on") {

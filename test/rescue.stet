@@ -5,7 +5,9 @@ import io
 import net
 import tasks
 import server/listener { Connection }
-import ./client { ask, port, sign_in, start_server, wait_until_applied, write_program }
+import ./client {
+  ask, launch_server, port, sign_in, start_server, wait_until_applied, write_program,
+}
 
 // The program notes each input, and ends once there's no file `held`.
 const notes_its_input = "cat >> given; while [ -e held ]; do sleep 0.1; done"
@@ -58,8 +60,25 @@ fn check_closed_terminal() {
   if exec.stop(server, :term, 30s) is not :exited(0) { panic("the server didn't stop cleanly") }
 }
 
+fn check_taken_port() {
+  io.save("given", "")
+  killed = start_server(["--apply", "./apply"])
+  as_ann(ann => {
+    for line in ["set hostname c", "trial 1h"] { _ = ask(edit ann, line) }
+  })
+
+  _ = exec.stop(killed, :kill, 10s)
+
+  _squatter = net.listen("127.0.0.1", port())
+  write_program("sleep 1; cat >> given")
+  server = launch_server(["--apply", "./apply"])
+  if exec.wait_for_end(server) is not :exited(1) { panic("the server didn't exit with 1") }
+  if hostnames_given() != "a c a" { panic("the program got `{hostnames_given()}`") }
+}
+
 fn main() {
   io.save("schema.json", `[{"name":"hostname","type":"text"}]`)
   write_program(notes_its_input)
   check_closed_terminal()
+  check_taken_port()
 }
