@@ -1872,3 +1872,48 @@ test "a second server on the same data and port runs nothing" {
     expect ask("ann", "confirm") == "Trial 2 is confirmed." and hostnames_given() == "a b"
   })
 }
+
+data Round { is_tried: Bool, is_confirmed: Bool, has_hangup: Bool, stop: Stop, can_listen: Bool }
+
+type Rounds = List<Round> where it.size <= 6
+
+test "however the server is hung up on, stopped and started, the machine gets what's confirmed" (
+  rounds: Rounds,
+) {
+  with_installed_server(false, () => {
+    every_run(succeeds_at_once)
+    var confirmed: Text? = none  // There's nothing to give before the first trial.
+    for number, round in rounds {
+      server = start_in_terminal("--apply {program_path}")
+      sign_in_to_edit("ann")
+      if round.is_tried {
+        expect try_hostname("h{number}").contains(" is live.")
+        confirmed = confirmed else "-"
+      }
+
+      if round.has_hangup { server.signal(:hup) }
+      if round.is_tried and round.is_confirmed {
+        expect ask("ann", "confirm").ends_with(" is confirmed.")
+        confirmed = "h{number}"
+      }
+
+      close("ann")
+      match round.stop {
+        :shutdown => server.signal(:term)
+        :crash => server.signal(:kill)
+        :power_failure => main_host().power_loss()
+      }
+
+      expect server.wait_for_exit(5s) is not none
+      next = if round.can_listen {
+        start_in_terminal("--apply {program_path}")
+      } else {
+        start_on_taken_port()
+      }
+
+      if round.can_listen { next.signal(:term) }
+      expect next.wait_for_exit(5s) == if round.can_listen { 0 } else { 1 }
+      expect hostnames_given().words().last() == confirmed
+    }
+  })
+}
