@@ -19,7 +19,8 @@ None.
 10. `sync` never changes the confirmed settings, and never gives my machine a draft.
 11. When `sync` says that the settings will be applied again, a run begins after I asked.
 12. My machine is given nothing until a trial has been started on this data.
-13. A hangup doesn't leave an unconfirmed trial on my machine, so long as the program works.
+13. Neither a hangup nor a restart that can't listen leaves an unconfirmed trial on my machine, so
+    long as the program works.
 14. A `confirm` that was already waiting behind my `trial` never keeps it.
 
 Rules 7 to 14 are about a server that has `--apply`.

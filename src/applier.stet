@@ -26,6 +26,15 @@ pub fn apply_live_settings(take program: Program, run: Run) {
     }
   }
 
+  leave_confirmed_settings(program, run)
+}
+
+// Makes the run that's due before the server exits, if one is, and waits for it.
+pub fn leave_confirmed_settings(take program: Program, run: Run) {
+  claim before carry_out(job: job) {
+    last Machine.next_job returned due and identical(due, some(job))
+  }
+
   // Once the server has stopped, no trial is live and no retry is due.
   stopped = Now { run_id: "", uptime: 0s, verdict: :none_yet }
   while next_job(stopped) is some(job) { carry_out(edit program, run, job) }

@@ -55,6 +55,7 @@ claim never uses saved_state.Store except [
   watchdog.keep_records,
   watchdog.record_reports,
   applier.apply_live_settings,
+  applier.leave_confirmed_settings,
   saved_state.Database.attend,
 ]
 
@@ -67,7 +68,12 @@ claim never uses Machine.begin_run except [applier.carry_out]
 claim never uses Machine.end_run except [applier.carry_out]
 claim never uses Machine.forget_given except [trial_commands.sync]
 claim never uses Machine.forget_given except [talk.serve_operator]
-claim never uses applier.carry_out except [work_in_background]
+claim never uses applier.carry_out except [work_in_background, give_up]
+
+claim never uses applier.carry_out except [
+  applier.apply_live_settings,
+  applier.leave_confirmed_settings,
+]
 
 // The exit code is 2 for a bad option or schema, 3 if the data is in use, 4 if it's damaged, and 1
 // for any other failure.
@@ -108,7 +114,14 @@ fn serve(address: net.Address, schema: Schema, tokens: config.Tokens, program: P
     talk.send_goodbye,
     background: () => work_in_background(run, program),
   )
-  if not has_listened { tasks.quit(1) }
+  if not has_listened { give_up(run, program) }
+}
+
+// The machine may still have a trial, which could be the very reason that the server can't listen.
+fn give_up(run: Run, program: Program?) {
+  if program is some(given) { applier.leave_confirmed_settings(given, run) }
+  record_last_report(run)
+  tasks.quit(1)
 }
 
 fn work_in_background(run: Run, program: Program?) {
@@ -117,6 +130,8 @@ fn work_in_background(run: Run, program: Program?) {
     () => if program is some(given) { applier.apply_live_settings(given, run) },
   )
 
-  // The watchdog has stopped by now, and the last run may have left a report.
-  _ = tasks.uncanceled(5s, () => watchdog.record_reports(run))
+  record_last_report(run)
 }
+
+// The last run may have left a report, and the watchdog isn't running.
+fn record_last_report(run: Run) { _ = tasks.uncanceled(5s, () => watchdog.record_reports(run)) }
