@@ -1917,3 +1917,28 @@ test "however the server is hung up on, stopped and started, the machine gets wh
     }
   })
 }
+
+// ## The order of items
+
+test "numbered rules are shown, listed and applied by their number" {
+  with_hostname_a(() => {
+    enter("ann", ["edit firewall filter f"])
+    for rule in ["100", "x", "7", "20", "1a", "07", "100000000000000000000", "5"] {
+      expect ask("ann", "set rule {rule} action accept") == ""
+    }
+
+    var lines: List<Text> = ["firewall filter f"], members = List<Text>()
+    for rule in ["5", "07", "7", "20", "100", "100000000000000000000", "1a", "x"] {
+      lines += ["firewall filter f rule {rule}", "firewall filter f rule {rule} action accept"]
+      members.push(`"` + rule + `":{"action":"accept"}`)
+    }
+
+    differences = lines.map(line => "+ {line}").join("\n")
+    expect ask("ann", "diff") == differences and ask("ann", "show") == lines.join("\n")
+    expect ask("ann", "trial 1m") == second_is_live
+    expect ask("ann", "status").ends_with("confirm it:\n{differences}")
+    expect inputs()[1].contains(`{"rule":{` + members.join(",") + `}}`)
+    expect ask("ann", "revert") == "Trial 2 is reverted."
+    expect ask("ann", "recall") == differences
+  })
+}
