@@ -63,6 +63,8 @@ Rules 7 to 14 are about a server that has `--apply`.
 - A tree has at most 10,000 values and items, and a draft writes at most that many. A schema is at
   most 8 levels deep.
 - `check` and `trial` list at most 100 problems, and say if there are more.
+- Sections and settings are in ASCII order even if their names are numbers. So are the items that `?`
+  offers, and the problems that `check` and `trial` list.
 - A text is at most 1,000 bytes, with no control characters. A name is 1 to 64 letters, digits or
   `- _ . / : @`.
 - The history keeps the latest 100,000 events, and `history` shows 20 unless it's given a count.

@@ -33,17 +33,48 @@ pub fn Entry.line(self, place: Place) -> Text {
   if @word() is some(word) { "{place.join(" ")} {shlex.quote(word)}" } else { place.join(" ") }
 }
 
+// Puts places in the order in which they're shown and applied. That's by their words, except that
+// numbered items come first, by their numbers.
+fn sort_places(edit places: [Place], is_item: fn([Text]) -> Bool) {
+  places.sort_with((left, right) => {
+    for depth in 0..min(left.size, right.size) {
+      if left[depth] == right[depth] { continue }
+      return match (
+        item_number(left[..depth + 1], is_item),
+        item_number(right[..depth + 1], is_item),
+      ) {
+        (some(first), some(second)) if first != second =>
+          (first.size, first) < (second.size, second)
+        (some(_), none) => true
+        (none, some(_)) => false
+        else => left[depth] < right[depth]
+      }
+    }
+
+    left.size < right.size
+  })
+}
+
+// Returns a numbered item's digits, without leading zeros. There may be too many for an Int.
+fn item_number(place: [Text], is_item: fn([Text]) -> Bool) -> Str? {
+  name = try place.last()
+  if not name.bytes.all(byte => byte.is_digit()) or not is_item(place) { return none }
+  name[name.skip(0, "0")..]
+}
+
 // Returns a line for each entry at `top` or under it.
 pub fn listing(tree: Tree, top: Place) -> Text {
-  places = tree.keys().filter(place => place.starts_with(top)).sorted()
+  var places = tree.keys().filter(place => place.starts_with(top))
+  sort_places(edit places, place => tree.get(place) == :item)
   places.map(place => "{tree[place].line(place)}\n").join("")
 }
 
 // Returns the tree as nested JSON objects whose values are strings. It takes no schema, since the
 // confirmed settings may have been made under another.
 pub fn to_json(tree: Tree) -> Text {
-  var text = ""
-  add_object(edit text, tree, tree.keys().sorted(), 0)
+  var text = "", places = tree.keys()
+  sort_places(edit places, place => tree.get(place) == :item)
+  add_object(edit text, tree, places, 0)
   text
 }
 
@@ -72,7 +103,7 @@ pub fn changed_places(before: Tree, after: Tree) -> List<Place> {
 
   var places = before.keys().filter(place => before.get(place) != after.get(place))
   places.append(after.keys().filter(place => not before.has(place)))
-  places.sort()
+  sort_places(edit places, place => before.get(place) == :item or after.get(place) == :item)
   places
 }
 
