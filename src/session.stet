@@ -92,7 +92,12 @@ pub fn Session.respond(edit self, schema: Schema, run: Run, line: [u8]) -> Text 
     }
   }
 
-  // Each line counts once, whatever it is.
+  // **Sending ahead.** Each line comes off the count, whatever it is, but not until it has been
+  // run.
+  claim before Session.run_line(running, _, _, _, _, _) {
+    running.lines_sent_ahead == old @lines_sent_ahead
+  }
+
   claim @lines_sent_ahead == max(old @lines_sent_ahead - 1, 0)
 
   state = database.state()
