@@ -44,7 +44,8 @@ library starts or stops, or could fairly be wanted. The worst is first.
 5. **A network with no prefix length is taken as one host.** `set route r destination 10.1.0.0` is
    accepted as `10.1.0.0/32`. `diff` and `show` have the `/32`, but `trial` doesn't need them.
 
-`sync` is refused during a trial, which the ticket doesn't ask for. NOTES.md has that question.
+**Decided:** cases 1 to 3 are mended, and the others stay as they are. So does refusing `sync` during
+a trial, which is now a rule in NOTES.md.
 
 ## 2027-01-06, at a9f46c9
 **No bug found.** This review drove the built server where the one above didn't.
@@ -94,3 +95,5 @@ wanted. The worst is first.
    didn't happen under 256 or 1,024.
 7. **A token with a space in it can't sign in.** The server starts with
    `TOKENS='ann:correct horse battery staple'`, but that `login` gets `error: sign in first`.
+
+**Decided:** cases 1 and 5 are mended, and the others stay as they are.
