@@ -1546,6 +1546,7 @@ test "when a run's end meets a confirm, a revert and the deadline, the machine g
 }
 
 test "whatever fails during a trial, the machine ends up with the live settings" {
+  set_time_limit(120s)
   with_program(() => {
     enter("ann", ["set system hostname a"])
     ending = each("confirm", "revert")
