@@ -13,21 +13,19 @@ with scenarios
 
 const greeting = "Confirm or Revert Console. Sign in with `login TOKEN`.\n[login] "
 
+// If a flag is given again after these, the later one counts.
+const usual_flags = "--listen 127.0.0.1:8090 --schema schema.json"
+
 fn token_of(operator: Str) -> Text { "{operator}-0123456789abcdef" }
 
 fn with_server(scenario: fn()) { with_installed_server(true, scenario) }
 
 fn with_installed_server(autostart: Bool, scenario: fn()) {
+  settings = "{usual_flags} TOKENS=ann:{token_of("ann")},bo:{token_of("bo")}"
   scenarios.run(
     main,
     autostart,
-    settings: [
-      "--listen",
-      "127.0.0.1:8090",
-      "--schema",
-      "schema.json",
-      "TOKENS=ann:{token_of("ann")},bo:{token_of("bo")}",
-    ],
+    settings: settings.words().list(),
     files: [
       ("schema.json", schema_text),
       ("smaller.json", `[{"name":"interface","type":"list","children":[]}]`),
@@ -37,10 +35,17 @@ fn with_installed_server(autostart: Bool, scenario: fn()) {
   )
 }
 
+fn start_with(flags: Str) {
+  start("{usual_flags} {flags}".words().map(word => Text(word)))
+}
+
 // Sends text on the named connection, which stays open, and returns what arrives within a second.
 fn send(connection: Str, text: Str) -> Text {
   write_bytes(connection, text, 1s).bytes().utf8_lossy()
 }
+
+// Reads what has come unasked, so that it isn't taken for part of the next reply.
+fn drop_notices(connection: Str) { _ = send(connection, "") }
 
 // Sends a line, and returns the reply without its prompts.
 fn ask(connection: Str, line: Str) -> Text {
@@ -76,7 +81,7 @@ test "the server doesn't start with a schema that's wrong or missing" {
     send_sigterm()
     for (file, complaint) in [("twice.json", "has `a` twice"), ("absent.json", "absent.json")] {
       since = checkpoint()
-      expect run_command("--listen 127.0.0.1:8090 --schema {file}").exit_code == 2
+      expect run_command("{usual_flags} --schema {file}").exit_code == 2
       expect since.was_logged(complaint)
     }
   })
@@ -293,7 +298,7 @@ test "a confirm that was held up until its trial had ended doesn't keep her next
     enter("ann again", ["configure", "set system hostname untested"])
     expect ask("ann again", "trial 1m").starts_with("Trial 3 is live.")
 
-    _ = send("ann", "")
+    drop_notices("ann")
     expect ask("ann", "") == "error: trial 3 began on another connection, so check `status` first"
     wait(1m)
     expect visit("show") == confirmed_settings
@@ -351,7 +356,7 @@ test "a draft builds on what someone else confirmed meanwhile, once it's been re
     expect ask("ann", "trial 1m").starts_with("Trial 2 is live.")
     expect ask("ann", "confirm") == "Trial 2 is confirmed."
 
-    _ = send("bo", "")
+    drop_notices("bo")
     expect ask("bo", "trial 1m") == review_first
     expect ask("bo", "diff")
       == "- system hostname gate\n+ system hostname bos\n+ system ssh port 2222"
@@ -370,12 +375,12 @@ test "a draft needs a fresh review after a trial that came and went under it" {
     expect ask("bo", "trial 1m").starts_with("Trial 2 is live.")
 
     // She deletes what looks like just his hostname, and it would now take her SSH settings.
-    _ = send("ann", "")
+    drop_notices("ann")
     expect ask("ann", "show system") == "system hostname bos"
     enter("ann", ["delete system"])
     if each(true, false) { _ = ask("bo", "revert") } else { wait(1m) }
 
-    _ = send("ann", "")
+    drop_notices("ann")
     expect ask("ann", "trial 1m") == review_first
     expect ask("ann", "diff") == "- interface eth0 mtu 1500\n- system ssh interface eth0"
     expect ask("ann", "trial 1m").starts_with("Trial 3 is live.")
@@ -402,7 +407,7 @@ test "nothing that she types counts as a fresh review unless it shows the differ
     start_second_trial()
     expect ask("ann", "confirm") == "Trial 2 is confirmed."
 
-    _ = send("bo", "")
+    drop_notices("bo")
     for line in [
       "set system hostname mine",
       "set system hostname",
@@ -535,7 +540,7 @@ test "a reverted trial's edits can be recalled after a restart, mended and tried
 test "a new schema leaves the confirmed settings alone, but the next trial has to fit it" {
   with_server(() => {
     start_second_trial()
-    start(["--listen", "127.0.0.1:8090", "--schema", "smaller.json"])
+    start_with("--schema smaller.json")
     expect visit("show") == confirmed_settings
 
     close("ann")
@@ -800,7 +805,7 @@ fn compare_with_model(seed: u32, has_program: Bool) -> Model {
     }
 
     for seat in Seat.all {
-      if model.history.size > event_count { _ = send(seat.name, "") }  // Any notice.
+      if model.history.size > event_count { drop_notices(seat.name) }
       expect ask(seat.name, "show") == model.show(seat)
     }
   }
@@ -917,6 +922,7 @@ test "a shutdown doesn't wait for an idle client, and tells her" {
 // ## Applying the settings
 
 const program_path = "/opt/apply"
+const apply_flag = "--apply {program_path}"
 const being_applied = "\nThe live settings are being applied."
 
 const succeeds_at_once = Script { steps: [:read_to_end] }
@@ -928,11 +934,10 @@ fn every_run(script: Script) { Exec.register(program_path, script) }
 
 fn next_run(script: Script) { Exec.register_once(program_path, script) }
 
-fn start_with_program(flags: [Text] = []) {
+fn start_with_program(flags: Str = "") {
   // If a simulation delays the end of a run's errors, the server takes that for a leftover service.
   Exec.register("cat", Script {})
-  usual: List<Text> = ["--listen", "127.0.0.1:8090", "--schema", "schema.json"]
-  start(usual + ["--apply", program_path] + flags)
+  start_with("{apply_flag} {flags}")
   wait(100ms)
 }
 
@@ -971,15 +976,11 @@ fn try_hostname(name: Str, length: Str = "5m") -> Text {
   ask("ann", "trial {length}")
 }
 
-fn confirm_hostname(name: Str) {
-  expect try_hostname(name).starts_with("Trial 1 is live.")
-  expect ask("ann", "confirm") == "Trial 1 is confirmed."
-}
-
 // The hostname `a` is confirmed, all runs have ended, and Ann is editing.
 fn with_hostname_a(scenario: fn()) {
   with_program(() => {
-    confirm_hostname("a")
+    expect try_hostname("a").starts_with("Trial 1 is live.")
+    expect ask("ann", "confirm") == "Trial 1 is confirmed."
     scenario()
   })
 }
@@ -999,14 +1000,13 @@ test "the program gets the whole tree at a start and for a trial, and no run for
     expect ask("ann", "confirm") == "Trial 1 is confirmed."
     wait(6m)
     expect inputs() == [tried] and visit("status").ends_with("trial 1 confirmed by ann")
-    start_with_program(["--schema", each("schema.json", "smaller.json")])
+    start_with_program("--schema {each("schema.json", "smaller.json")}")
     expect inputs() == [tried, tried]
   })
 }
 
 test "the machine gets the confirmed settings back at the deadline, even if no write works" {
-  with_program(() => {
-    confirm_hostname("a")
+  with_hostname_a(() => {
     _ = try_hostname("b", "2s")
     close("ann")
     set_disk_fault(each(:ok, :full))
@@ -1025,8 +1025,7 @@ test "the machine gets the confirmed settings back at the deadline, even if no w
 }
 
 test "a revert that can't be saved leaves the trial on the machine until its deadline" {
-  with_program(() => {
-    confirm_hostname("a")
+  with_hostname_a(() => {
     _ = try_hostname("b", "10s")
     set_disk_fault(:full)
     expect ask("ann", "revert") == not_saved
@@ -1056,9 +1055,9 @@ test "neither listening nor a revert waits for the confirmed settings to be appl
 
 test "the server doesn't start with a timeout that isn't above zero" {
   with_installed_server(false, () => {
-    flags = "--apply {program_path} --apply-timeout={each("0s", "-1s", "soon")}"
+    flags = "{apply_flag} --apply-timeout={each("0s", "-1s", "soon")}"
     since = checkpoint()
-    expect run_command("--listen 127.0.0.1:8090 --schema schema.json {flags}").exit_code == 2
+    expect run_command("{usual_flags} {flags}").exit_code == 2
     expect since.was_logged("--apply-timeout") and inputs().is_empty()
   })
 }
@@ -1124,7 +1123,7 @@ test "while a trial's run hangs, she can sign in and revert it, but not confirm 
 test "a hung run is ended by its timeout or its trial's deadline, whichever is first" {
   with_installed_server(false, () => {
     every_run(succeeds_at_once)
-    start_with_program(["--apply-timeout", "3s"])
+    start_with_program("--apply-timeout 3s")
     sign_in_to_edit("ann")
     next_run(hangs)
     expect try_hostname("slow") == ""
@@ -1270,8 +1269,7 @@ test "the retries go on while no write works, and the history catches up in orde
 }
 
 test "a shutdown during a trial restores the machine, and so does the next start" {
-  with_program(() => {
-    confirm_hostname("a")
+  with_hostname_a(() => {
     _ = try_hostname("b", "1h")
     is_told = each(true, false)
     if is_told { send_sigterm() } else { kill() }
@@ -1421,10 +1419,10 @@ test "sync is refused without a program, whether or not a trial is running" {
 test "sync is refused during a trial, which stays on the machine" {
   with_hostname_a(() => {
     next_run(each(succeeds_at_once, succeeds_in_10s))
-    _ = try_hostname("b")
+    heard_at_once = try_hostname("b")
     expect visit("sync") == "error: trial 2 has to be confirmed or reverted first"
     wait(1m)
-    _ = send("ann", "")
+    expect (heard_at_once + send("ann", "")).starts_with("Trial 2 is live.")
     expect ask("ann", "confirm") == "Trial 2 is confirmed." and hostnames_given() == "a b"
     expect visit("sync") == will_apply and hostnames_given() == "a b b"
   })
@@ -1480,7 +1478,7 @@ test "with an unreliable program, only what it accepted is confirmed, and status
     var rng = random.new(seed)
     scripts = List.filled_by(200, _ => moods[rng.below(moods.size)])
     for script in scripts { next_run(script) }
-    start_with_program(["--apply-timeout", "3s"])
+    start_with_program("--apply-timeout 3s")
     sign_in_to_edit("ann")
     _ = sign_in_on("again", "ann")
 
@@ -1661,8 +1659,6 @@ test "undoing the first trial by a restart gives the empty tree, and sync then w
 
 // ## Hangups
 
-const usual_flags = "--listen 127.0.0.1:8090 --schema schema.json"
-
 fn start_in_terminal(flags: Str) -> scenarios.HostProcess {
   server = scenarios.start_command("{usual_flags} {flags}", has_terminal: true)
   wait(100ms)
@@ -1670,16 +1666,16 @@ fn start_in_terminal(flags: Str) -> scenarios.HostProcess {
 }
 
 test "after a hangup the server carries on, and undoes the trial at its deadline" {
-  with_installed_server(false, () => {
-    every_run(succeeds_at_once)
-    server = start_in_terminal("--apply {program_path}")
+  with_hostname_a(() => {
+    close("ann")
+    send_sigterm()
+    server = start_in_terminal(apply_flag)
     sign_in_to_edit("ann")
-    confirm_hostname("a")
     expect try_hostname("b", "3s").starts_with("Trial 2 is live.")
     server.signal(:hup)
-    expect visit("show") == "system hostname b" and hostnames_given() == "a b"
+    expect visit("show") == "system hostname b" and hostnames_given() == "a a b"
     wait(3s)
-    expect hostnames_given() == "a b a" and later_history()[1..] == [expired]
+    expect hostnames_given() == "a a b a" and later_history()[1..] == [expired]
     server.signal(:term)
     expect server.wait_for_exit(5s) == 0
   })
@@ -1824,9 +1820,7 @@ test "whatever fails, a confirm that's waiting behind its trial doesn't keep it"
 
 fn start_on_taken_port(flags: Str = "") -> scenarios.HostProcess {
   scenarios.listen_at("squatter", 8099)
-  scenarios.start_command(
-    "--listen 127.0.0.1:8099 --schema schema.json --apply {program_path} {flags}"
-  )
+  scenarios.start_command("{usual_flags} --listen 127.0.0.1:8099 {apply_flag} {flags}")
 }
 
 fn kill_during_second_trial() {
@@ -1869,7 +1863,7 @@ test "a start that can't listen runs nothing if its options or its schema are re
 test "a second server on the same data and port runs nothing" {
   with_hostname_a(() => {
     expect try_hostname("b", "1m") == second_is_live
-    expect run_command("{usual_flags} --apply {program_path}").exit_code == 3
+    expect run_command("{usual_flags} {apply_flag}").exit_code == 3
     expect ask("ann", "confirm") == "Trial 2 is confirmed." and hostnames_given() == "a b"
   })
 }
@@ -1885,7 +1879,7 @@ test "however the server is hung up on, stopped and started, the machine gets wh
     every_run(succeeds_at_once)
     var confirmed: Text? = none  // There's nothing to give before the first trial.
     for number, round in rounds {
-      server = start_in_terminal("--apply {program_path}")
+      server = start_in_terminal(apply_flag)
       sign_in_to_edit("ann")
       if round.is_tried {
         expect try_hostname("h{number}").contains(" is live.")
@@ -1906,11 +1900,7 @@ test "however the server is hung up on, stopped and started, the machine gets wh
       }
 
       expect server.wait_for_exit(5s) is not none
-      next = if round.can_listen {
-        start_in_terminal("--apply {program_path}")
-      } else {
-        start_on_taken_port()
-      }
+      next = if round.can_listen { start_in_terminal(apply_flag) } else { start_on_taken_port() }
 
       if round.can_listen { next.signal(:term) }
       expect next.wait_for_exit(5s) == if round.can_listen { 0 } else { 1 }
