@@ -6,75 +6,17 @@ import server/scenarios {
   checkpoint, close, kill, main_host, move_clock, power_loss, run_command, send_sigterm,
   set_disk_fault, start, wait, write_bytes,
 }
-import ./examples { schema_text }
 import ./model { Command, Item, Model, Seat }
+import ./scenes/helpers/host {
+  start_in_terminal, start_with, token_of, use_up_free_space, usual_flags, with_installed_server,
+  with_server,
+}
+import ./scenes/helpers/operators {
+  ask, drop_notices, enter, greeting, later_history, not_saved, send, sign_in, sign_in_on,
+  sign_in_to_edit, undated_history, visit,
+}
 
 with scenarios
-
-const greeting = "Confirm or Revert Console. Sign in with `login TOKEN`.\n[login] "
-
-// If a flag is given again after these, the later one counts.
-const usual_flags = "--listen 127.0.0.1:8090 --schema schema.json"
-
-fn token_of(operator: Str) -> Text { "{operator}-0123456789abcdef" }
-
-fn with_server(scenario: fn()) { with_installed_server(true, scenario) }
-
-fn with_installed_server(autostart: Bool, scenario: fn()) {
-  settings = "{usual_flags} TOKENS=ann:{token_of("ann")},bo:{token_of("bo")}"
-  scenarios.run(
-    main,
-    autostart,
-    settings: settings.words().list(),
-    files: [
-      ("schema.json", schema_text),
-      ("smaller.json", `[{"name":"interface","type":"list","children":[]}]`),
-      ("twice.json", `[{"name":"a","type":"text"},{"name":"a","type":"text"}]`),
-    ],
-    scenario,
-  )
-}
-
-fn start_with(flags: Str) {
-  start("{usual_flags} {flags}".words().map(word => Text(word)))
-}
-
-// Sends text on the named connection, which stays open, and returns what arrives within a second.
-fn send(connection: Str, text: Str) -> Text {
-  write_bytes(connection, text, 1s).bytes().utf8_lossy()
-}
-
-// Reads what has come unasked, so that it isn't taken for part of the next reply.
-fn drop_notices(connection: Str) { _ = send(connection, "") }
-
-// Sends a line, and returns the reply without its prompts.
-fn ask(connection: Str, line: Str) -> Text {
-  send(connection, "{line}\n").lines().filter_map(each => without_prompts(each)).join("\n")
-}
-
-// If a notice came just before a reply, the reply begins on the line of the notice's prompt.
-fn without_prompts(line: Str) -> Text? {
-  if not line.starts_with("[") { return line }
-  rest = line.cut_text("] ").1 else panic("the prompt is unfinished")
-  if rest.is_empty() { none } else { without_prompts(rest) }
-}
-
-expect without_prompts("[edit] error: no") == "error: no" and without_prompts("[edit] ") is none
-
-// Sends lines that have to succeed with nothing to say.
-fn enter(connection: Str, lines: [Str]) {
-  for line in lines { expect ask(connection, line) == "" }
-}
-
-// Opens a new connection that has the operator's name, and returns what she's told.
-fn sign_in(operator: Str) -> Text { sign_in_on(operator, operator) }
-
-fn sign_in_on(connection: Str, operator: Str) -> Text {
-  expect send(connection, "") == greeting
-  welcome = ask(connection, "login {token_of(operator)}")
-  expect welcome.starts_with("Signed in as {operator}.")
-  welcome
-}
 
 test "the server doesn't start with a schema that's wrong or missing" {
   with_server(() => {
@@ -258,17 +200,6 @@ fn start_second_trial() {
   expect ask("ann", "trial 1m")
     == "Trial 2 is live. It will be reverted unless you confirm it within 1m0s."
 }
-
-// Bo signs in afresh to ask, so this works after a restart too.
-fn visit(line: Str) -> Text {
-  _ = sign_in("bo")
-  reply = ask("bo", line)
-  close("bo")
-  reply
-}
-
-// Returns the history after trial 1, without its dates.
-fn later_history() -> List<Text> { undated_history()[2..] }
 
 test "a trial's owner can confirm it from a new connection, and then it outlasts a power failure" {
   with_server(() => {
@@ -625,12 +556,6 @@ test "whatever the trees hold, it takes under 1 KB to sign in, hear of a trial a
 }
 
 // ## Full storage
-// After `use_up_free_space`, the store still has the room that it keeps in reserve. Under
-// `set_disk_fault(:full)` every write fails, even to that.
-
-const not_saved = "error: that couldn't be saved, so nothing has changed"
-
-fn use_up_free_space() { main_host().edit_disk(disk => disk.free_bytes = 0) }
 
 test "with no free space a trial can't be confirmed, but it can be reverted" {
   with_server(() => {
@@ -941,11 +866,6 @@ fn start_with_program(flags: Str = "") {
   wait(100ms)
 }
 
-fn sign_in_to_edit(operator: Str) {
-  _ = sign_in(operator)
-  enter(operator, ["configure"])
-}
-
 // The server has started with no data, and Ann is editing.
 fn with_program(scenario: fn()) {
   with_installed_server(false, () => {
@@ -983,10 +903,6 @@ fn with_hostname_a(scenario: fn()) {
     expect ask("ann", "confirm") == "Trial 1 is confirmed."
     scenario()
   })
-}
-
-fn undated_history() -> List<Text> {
-  visit("history").lines().map(line => Text(line.cut(' ').1 else ""))
 }
 
 test "the program gets the whole tree at a start and for a trial, and no run for a confirm" {
@@ -1658,12 +1574,6 @@ test "undoing the first trial by a restart gives the empty tree, and sync then w
 }
 
 // ## Hangups
-
-fn start_in_terminal(flags: Str) -> scenarios.HostProcess {
-  server = scenarios.start_command("{usual_flags} {flags}", has_terminal: true)
-  wait(100ms)
-  server
-}
 
 test "after a hangup the server carries on, and undoes the trial at its deadline" {
   with_hostname_a(() => {
