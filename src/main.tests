@@ -7,6 +7,12 @@ import server/scenarios {
   set_disk_fault, start, wait, write_bytes,
 }
 import ./model { Command, Item, Model, Seat }
+import ./scenes/helpers/fake_program {
+  apply_flag, being_applied, every_run, exits_with_1, expect_machine_has_live_settings, hangs,
+  hostnames_given, inputs, may_not_have, next_run, no_trials, not_restored, restored,
+  start_with_program, succeeds_at_once, succeeds_in_10s, succeeds_in_1s, try_hostname, will_apply,
+  with_hostname_a, with_program,
+}
 import ./scenes/helpers/host {
   start_in_terminal, start_with, token_of, use_up_free_space, usual_flags, with_installed_server,
   with_server,
@@ -14,6 +20,10 @@ import ./scenes/helpers/host {
 import ./scenes/helpers/operators {
   ask, drop_notices, enter, greeting, later_history, not_saved, send, sign_in, sign_in_on,
   sign_in_to_edit, undated_history, visit,
+}
+import ./scenes/helpers/sample_trials {
+  confirmed_settings, draft_long_texts, expired, prepare_draft, restarted, second_is_live,
+  start_second_trial, started, trial_differences, trial_settings,
 }
 
 with scenarios
@@ -174,32 +184,6 @@ test "a stranger may be idle for a minute, and an operator for an hour" {
 }
 
 // ## Trials
-
-const confirmed_settings = "interface eth0\ninterface eth0 mtu 1500\nsystem ssh interface eth0"
-const trial_settings = "interface eth1\nsystem hostname gate\nsystem ssh interface eth1"
-const trial_differences = """
-  - interface eth0
-  - interface eth0 mtu 1500
-  + interface eth1
-  + system hostname gate
-  - system ssh interface eth0
-  + system ssh interface eth1
-  """
-
-// Ann confirms `confirmed_settings` as trial 1, and then drafts `trial_settings`.
-fn prepare_draft() {
-  _ = sign_in("ann")
-  enter("ann", ["configure", "set int eth0 mtu 1500", "set sys ssh int eth0"])
-  expect ask("ann", "trial 1m").starts_with("Trial 1 is live.")
-  expect ask("ann", "confirm") == "Trial 1 is confirmed."
-  enter("ann", ["del int eth0", "set int eth1", "set sys ssh int eth1", "set sys host gate"])
-}
-
-fn start_second_trial() {
-  prepare_draft()
-  expect ask("ann", "trial 1m")
-    == "Trial 2 is live. It will be reverted unless you confirm it within 1m0s."
-}
 
 test "a trial's owner can confirm it from a new connection, and then it outlasts a power failure" {
   with_server(() => {
@@ -383,10 +367,6 @@ test "a draft that was written on top of a trial can't refer to an item that was
   })
 }
 
-const started = "trial 2 started by ann, for 1m0s"
-const expired = "trial 2 reverted: it wasn't confirmed in time"
-const restarted = "trial 2 reverted: the server restarted before it was confirmed"
-
 test "an operator who is cut off gets the confirmed settings back on time, whatever the date does" {
   with_server(() => {
     start_second_trial()
@@ -513,13 +493,6 @@ test "a stranger learns nothing of the settings, the schema or a trial, and chan
 }
 
 // ## Large trees
-
-// Ann drafts this many interfaces, each with the longest description.
-fn draft_long_texts(count: Size, letter: Str) {
-  text = letter.repeat(1_000)
-  lines = List.filled_by(count, number => "set interface {number} description {text}\n")
-  expect send("ann", lines.join("")) == "[edit] ".repeat(count)
-}
 
 test "signing in during a large trial doesn't send its differences" {
   with_server(() => {
@@ -846,65 +819,6 @@ test "a shutdown doesn't wait for an idle client, and tells her" {
 
 // ## Applying the settings
 
-const program_path = "/opt/apply"
-const apply_flag = "--apply {program_path}"
-const being_applied = "\nThe live settings are being applied."
-
-const succeeds_at_once = Script { steps: [:read_to_end] }
-const succeeds_in_10s = Script { steps: [:read_to_end, :sleep(10s)] }
-const exits_with_1 = Script { code: 1, steps: [:read_to_end] }
-const hangs = Script { steps: [:read_to_end, :sleep(24h)] }
-
-fn every_run(script: Script) { Exec.register(program_path, script) }
-
-fn next_run(script: Script) { Exec.register_once(program_path, script) }
-
-fn start_with_program(flags: Str = "") {
-  // If a simulation delays the end of a run's errors, the server takes that for a leftover service.
-  Exec.register("cat", Script {})
-  start_with("{apply_flag} {flags}")
-  wait(100ms)
-}
-
-// The server has started with no data, and Ann is editing.
-fn with_program(scenario: fn()) {
-  with_installed_server(false, () => {
-    every_run(succeeds_at_once)
-    start_with_program()
-    sign_in_to_edit("ann")
-    scenario()
-  })
-}
-
-fn inputs() -> List<Text> {
-  starts = List.filled_by(Exec.calls.size, child => child)
-  starts.filter(child => Exec.calls[child] != ["cat"]).map(child => Exec.stdin_of(child))
-}
-
-// Returns the hostname that each run was given, or `-` for an empty tree.
-fn hostnames_given() -> Text {
-  inputs()
-    .map(
-      input => input.replace(`{}`, "-").replace(`{"system":{"hostname":"`, "").replace(`"}}`, "")
-    )
-    .join(" ")
-}
-
-// Returns the reply to `trial`, if that comes within a second.
-fn try_hostname(name: Str, length: Str = "5m") -> Text {
-  _ = ask("ann", "set system hostname {name}")
-  ask("ann", "trial {length}")
-}
-
-// The hostname `a` is confirmed, all runs have ended, and Ann is editing.
-fn with_hostname_a(scenario: fn()) {
-  with_program(() => {
-    expect try_hostname("a").starts_with("Trial 1 is live.")
-    expect ask("ann", "confirm") == "Trial 1 is confirmed."
-    scenario()
-  })
-}
-
 test "the program gets the whole tree at a start and for a trial, and no run for a confirm" {
   with_program(() => {
     tried = `{"interface":{"eth0":{"mtu":"1500"},"eth1":{}},"system":{"hostname":"it's a lab"}}`
@@ -1066,8 +980,6 @@ test "a trial that ends while it waits for its turn is never run" {
   })
 }
 
-const may_not_have = "\nThe machine may not have the live settings:"
-
 // Trial 1 has just been reverted, and the program has begun to fail.
 fn fail_to_restore() {
   expect try_hostname("a").starts_with("Trial 1 is live.")
@@ -1129,9 +1041,6 @@ test "the server listens though the program doesn't exist" {
     expect try_hostname("a").lines()[0] == "error: trial 2 couldn't be applied: couldn't be started"
   })
 }
-
-const not_restored = "confirmed settings couldn't be applied: exit code 1"
-const restored = "confirmed settings were applied after all"
 
 test "the history and every operator get the first failure to restore, and the retry that works" {
   with_program(() => {
@@ -1231,8 +1140,6 @@ test "a shutdown just after a revert lets the restoring begin and finish" {
 }
 
 // ## Sync
-
-const will_apply = "The settings will be applied again."
 
 test "sync gives the program the confirmed settings once more, and saves nothing" {
   with_hostname_a(() => {
@@ -1366,18 +1273,6 @@ test "a sync that's waiting for its turn gets its run before a later trial's" {
 }
 
 // ## What must hold of the machine, whatever happens
-
-const no_trials = "There have been no trials."
-
-fn expect_machine_has_live_settings() {
-  if visit("history") == no_trials {
-    expect inputs().is_empty()
-    return
-  }
-
-  live = visit("show").replace("Nothing is set.", "-").replace("system hostname ", "")
-  expect hostnames_given().words().last() == live
-}
 
 const moods: List<Script> = [
   succeeds_at_once,
@@ -1601,8 +1496,6 @@ test "without a program, a hangup ends the server" {
 
 // ## A confirm that's sent ahead
 
-const succeeds_in_1s = Script { steps: [:read_to_end, :sleep(1s)] }
-const second_is_live = "Trial 2 is live. It will be reverted unless you confirm it within 1m0s."
 const sent_ahead = "error: that confirm was sent before trial 2 was live, so enter it again"
 
 test "a pasted confirm doesn't keep a trial that cuts her off" {
