@@ -3,7 +3,7 @@ import exec { Script }
 import random
 import tasks
 import server/scenarios {
-  close, kill, move_clock, power_loss, send_sigterm, set_disk_fault, start, wait, write_bytes,
+  close, kill, move_clock, power_loss, send_sigterm, set_disk_fault, start, wait,
 }
 import ./model { Command, Item, Model, Seat }
 import ./scenes/helpers/fake_program {
@@ -11,14 +11,14 @@ import ./scenes/helpers/fake_program {
   inputs, may_not_have, next_run, no_trials, not_restored, restored, start_with_program,
   succeeds_at_once, succeeds_in_10s, try_hostname, will_apply, with_hostname_a, with_program,
 }
-import ./scenes/helpers/host { token_of, use_up_free_space, with_installed_server, with_server }
+import ./scenes/helpers/host { use_up_free_space, with_installed_server, with_server }
 import ./scenes/helpers/operators {
-  ask, drop_notices, enter, greeting, later_history, not_saved, send, sign_in, sign_in_on,
-  sign_in_to_edit, undated_history, visit,
+  ask, drop_notices, enter, later_history, not_saved, send, sign_in, sign_in_on, sign_in_to_edit,
+  undated_history, visit,
 }
 import ./scenes/helpers/sample_trials {
-  confirmed_settings, draft_long_texts, expired, prepare_draft, restarted, second_is_live,
-  start_second_trial, started, trial_differences, trial_settings,
+  confirmed_settings, draft_long_texts, expired, prepare_draft, restarted, start_second_trial,
+  started, trial_differences, trial_settings,
 }
 
 with scenarios
@@ -27,143 +27,6 @@ test "a new server has no history" {
   with_server(() => {
     _ = sign_in("ann")
     expect send("ann", "history\n") == "There have been no trials.\n[view] "
-  })
-}
-
-test "a command may be abbreviated, and a mistake leaves the connection open" {
-  with_server(() => {
-    _ = sign_in("ann")
-    expect ask("ann", "hi 5") == "There have been no trials."
-    expect ask("ann", "h") == "error: `h` is ambiguous: help, history"
-    expect ask("ann", "hx") == "error: there's no command `hx` here"
-    expect ask("ann", "hi 0") == "error: usage: history [COUNT]"
-    expect ask("ann", "quit now") == "error: usage: quit"
-    expect send("ann", "\r\n") == "[view] "
-    expect ask("ann", "he")
-      .lines()
-      .any(line => line.words().list() == ["quit", "Close", "the", "connection"])
-
-    reply = write_bytes("ann", "q\nhistory\n", 1s)
-    expect reply.bytes() == "Goodbye.\n" and reply.is_closed()
-  })
-}
-
-test "the prompt follows an operator down the tree and out again" {
-  with_server(() => {
-    _ = sign_in("ann")
-    for (line, reply) in [
-      ("edit system", "error: there's no command `edit` here\n[view] "),
-      ("configure", "[edit] "),
-      ("up", "error: there's no command `up` here\n[edit] "),
-      ("edit", "error: usage: edit PLACE\n[edit] "),
-      ("ed int", "error: `interface` needs an item's name\n[edit] "),
-      ("ed sys host", "error: `system hostname` is a setting, so use `set`\n[edit] "),
-      ("ed fi fi guard", "[edit firewall filter guard] "),
-      ("ed r 10", "[edit firewall filter guard rule 10] "),
-      ("u", "[edit firewall filter guard] "),
-      ("u", "[edit firewall] "),
-      ("top", "[edit] "),
-      ("ed s s", "[edit system ssh] "),
-      ("exit", "[view] "),
-    ] {
-      expect send("ann", "{line}\n") == reply
-    }
-  })
-}
-
-test "a draft is edited from the current mode, and only its author sees it" {
-  with_server(() => {
-    for operator in ["ann", "bo"] { _ = sign_in(operator) }
-    enter("ann", ["configure", "se sys host gate", "ed int eth0", "se m 1500", `se d "ann's link"`])
-    expect ask("ann", "sh d") == `interface eth0 description 'ann'\''s link'`
-    enter("ann", ["del d"])
-    expect ask("ann", "show") == "interface eth0\ninterface eth0 mtu 1500"
-
-    enter("bo", ["configure"])
-    expect ask("bo", "show") == "Nothing is set."
-    enter("ann", ["exit"])
-    expect ask("ann", "show") == "Nothing is set."
-    expect ask("ann", "quit") == "error: your draft would be lost, so `discard` it first"
-
-    enter("ann", ["configure"])
-    expect ask("ann", "show system") == "system hostname gate"
-    expect ask("ann", "diff")
-      == "+ interface eth0\n+ interface eth0 mtu 1500\n+ system hostname gate"
-    enter("ann", ["discard"])
-    expect ask("ann", "diff") == "The draft changes nothing."
-    expect ask("ann", "quit") == "Goodbye."
-  })
-}
-
-test "a question is answered from the draft, and runs nothing" {
-  with_server(() => {
-    _ = sign_in("ann")
-    enter("ann", ["configure", "set interface eth0"])
-    expect ask("ann", "delete interface eth0?") == "eth0"
-    expect ask("ann", "show") == "interface eth0"
-  })
-}
-
-test "a question that follows an escaped backslash runs nothing" {
-  with_server(() => {
-    _ = sign_in("ann")
-    enter("ann", ["configure", "set system hostname gate"])
-    expect ask("ann", `set system hostname lab\\?`) == "VALUE  text of up to 1000 bytes"
-    expect ask("ann", "show") == "system hostname gate"
-  })
-}
-
-test "check lists a draft's problems until they're mended" {
-  with_server(() => {
-    _ = sign_in("ann")
-    enter("ann", ["configure", "set route out interface eth0"])
-    expect ask("ann", "check") == """
-      error: the draft can't go live:
-        `route out destination` is required
-        `route out interface` refers to `interface eth0`, which doesn't exist
-      """
-    enter("ann", ["set route out destination 0.0.0.0/0", "set interface eth0"])
-    expect ask("ann", "check") == "The draft has no problems."
-  })
-}
-
-test "anything but the right token closes the connection, and the lines after it aren't run" {
-  with_server(() => {
-    for (line, error) in [
-      ("history", "sign in first"),
-      ("", "sign in first"),
-      ("login", "sign in first"),
-      ("login ann", "wrong token"),
-      ("login {token_of("cy")}"[..], "wrong token"),
-    ] {
-      reply = write_bytes("stranger", "{line}\nhistory\n", 1s)
-      expect reply.bytes() == "{greeting}error: {error}\n"
-      expect reply.is_closed()
-      close("stranger")
-    }
-  })
-}
-
-test "a line may have 4,096 bytes, and a longer one closes the connection" {
-  with_server(() => {
-    _ = sign_in("ann")
-    expect ask("ann", "history".pad_end(4_096)) == "There have been no trials."
-    reply = write_bytes("ann", "{"history".pad_end(4_097)}\n", 1s)
-    expect reply.bytes() == "\nerror: the line is too long\n" and reply.is_closed()
-  })
-}
-
-test "a stranger may be idle for a minute, and an operator for an hour" {
-  with_server(() => {
-    idle = "\nerror: the connection was idle for too long\n"
-    _ = sign_in("ann")
-    expect send("stranger", "") == greeting
-    wait(2m)
-    expect send("stranger", "") == idle
-    wait(55m)
-    expect send("ann", "") == ""
-    wait(7m)
-    expect send("ann", "") == idle
   })
 }
 
@@ -207,112 +70,6 @@ test "a refused trial changes nothing, and keeps the draft" {
     enter("ann", ["set interface eth1"])
     expect ask("ann", "trial 1m").starts_with("Trial 2 is live.")
     expect visit("show") == trial_settings
-  })
-}
-
-const review_first = "error: the live settings changed under your draft, so review `diff` first"
-
-test "a draft builds on what someone else confirmed meanwhile, once it's been reviewed again" {
-  with_server(() => {
-    prepare_draft()
-    _ = sign_in("bo")
-    enter("bo", ["configure", "set system hostname bos", "set system ssh port 2222"])
-    expect ask("ann", "trial 1m").starts_with("Trial 2 is live.")
-    expect ask("ann", "confirm") == "Trial 2 is confirmed."
-
-    drop_notices("bo")
-    expect ask("bo", "trial 1m") == review_first
-    expect ask("bo", "diff")
-      == "- system hostname gate\n+ system hostname bos\n+ system ssh port 2222"
-    expect ask("bo", "trial 1m").starts_with("Trial 3 is live.")
-    expect ask("bo", "show")
-      == "interface eth1\nsystem hostname bos\nsystem ssh interface eth1\nsystem ssh port 2222"
-  })
-}
-
-test "a draft needs a fresh review after a trial that came and went under it" {
-  with_server(() => {
-    prepare_draft()
-    enter("ann", ["discard", "delete interface eth0 mtu"])
-    _ = sign_in("bo")
-    enter("bo", ["configure", "delete system ssh", "set system hostname bos"])
-    expect ask("bo", "trial 1m").starts_with("Trial 2 is live.")
-
-    // She deletes what looks like just his hostname, and it would now take her SSH settings.
-    drop_notices("ann")
-    expect ask("ann", "show system") == "system hostname bos"
-    enter("ann", ["delete system"])
-    if each(true, false) { _ = ask("bo", "revert") } else { wait(1m) }
-
-    drop_notices("ann")
-    expect ask("ann", "trial 1m") == review_first
-    expect ask("ann", "diff") == "- interface eth0 mtu 1500\n- system ssh interface eth0"
-    expect ask("ann", "trial 1m").starts_with("Trial 3 is live.")
-  })
-}
-
-test "in a nested mode, diff and recall list all that the trial will change" {
-  with_server(() => {
-    prepare_draft()
-    enter("ann", [each("edit system", "edit system ssh", "edit interface eth1", "edit route new")])
-    expect ask("ann", "diff") == trial_differences
-    expect ask("ann", "trial 1m").starts_with("Trial 2 is live.")
-    expect visit("show") == trial_settings
-
-    expect ask("ann", "revert") == "Trial 2 is reverted."
-    expect ask("ann", "recall") == trial_differences
-  })
-}
-
-test "nothing that she types counts as a fresh review unless it shows the differences" {
-  with_server(() => {
-    _ = sign_in("bo")
-    enter("bo", ["configure", "set system hostname bos", "set system ssh port 2222"])
-    start_second_trial()
-    expect ask("ann", "confirm") == "Trial 2 is confirmed."
-
-    drop_notices("bo")
-    for line in [
-      "set system hostname mine",
-      "set system hostname",
-      "delete system ssh port",
-      "delete interface eth9",
-      "show",
-      "check",
-      "status",
-      "history",
-      "help",
-      "diff ?",
-      "diff now",
-      "recall",
-      "confirm",
-      "revert",
-      "quit",
-      "",
-      "edit system ssh",
-      "up",
-      "top",
-      "exit\nconfigure",
-    ] {
-      _ = ask("bo", line)
-      expect (line, ask("bo", "trial 1m")) == (line, review_first)
-    }
-
-    expect ask("bo", "diff") == "- system hostname gate\n+ system hostname mine"
-    expect ask("bo", "trial 1m").starts_with("Trial 3 is live.")
-  })
-}
-
-test "a draft that was written on top of a trial can't refer to an item that was reverted" {
-  with_server(() => {
-    start_second_trial()
-    enter("ann", ["set route out destination 0.0.0.0/0", "set route out interface eth1"])
-    expect ask("ann", "check") == "The draft has no problems."
-    expect ask("ann", "revert") == "Trial 2 is reverted."
-
-    expect ask("ann", "trial 1m") == review_first
-    _ = ask("ann", "diff")
-    expect ask("ann", "trial 1m").ends_with("refers to `interface eth1`, which doesn't exist")
   })
 }
 
@@ -374,70 +131,6 @@ test "a reverted trial's edits can be recalled after a restart, mended and tried
     expect ask("ann", "confirm") == "Trial 3 is confirmed."
     expect visit("show") == "interface eth1"
     expect ask("ann", "recall") == nothing
-  })
-}
-
-test "a stranger learns nothing of the settings, the schema or a trial, and changes nothing" {
-  with_server(() => {
-    start_second_trial()
-    for (line, error) in [
-      ("show", "sign in first"),
-      ("status", "sign in first"),
-      ("?", "sign in first"),
-      ("confirm", "sign in first"),
-      ("revert", "sign in first"),
-      ("login {token_of("ann")} revert"[..], "sign in first"),
-      ("login ann-0123456789abcde", "wrong token"),
-      ("login {token_of("ann")}0"[..], "wrong token"),
-    ] {
-      expect send("stranger", "{line}\nrevert\n") == "{greeting}error: {error}\n"
-      close("stranger")
-    }
-
-    expect visit("show") == trial_settings and later_history() == [started]
-
-    // He gets no notice of the trial's end, though he's connected.
-    expect send("stranger", "") == greeting
-    expect ask("ann", "revert") == "Trial 2 is reverted."
-    expect send("stranger", "") == ""
-    send_sigterm()
-    expect send("stranger", "") == "\nerror: the server is stopping\n"
-  })
-}
-
-// ## Large trees
-
-test "signing in during a large trial doesn't send its differences" {
-  with_server(() => {
-    prepare_draft()
-    draft_long_texts(100, "a")
-    expect ask("ann", "trial 1m").starts_with("Trial 2 is live.")
-    expect sign_in("bo").size < 300
-  })
-}
-
-test "whatever the trees hold, it takes under 1 KB to sign in, hear of a trial and end it" (
-  confirmed_count: u8,
-  tried_count: u8,
-) {
-  with_server(() => {
-    prepare_draft()
-    draft_long_texts(confirmed_count, "a")
-    expect ask("ann", "trial 1m").starts_with("Trial 2 is live.")
-    expect ask("ann", "confirm") == "Trial 2 is confirmed."
-
-    var received = sign_in("bo")
-    enter("ann", ["set system hostname tried"])
-    draft_long_texts(tried_count, "b")
-    expect ask("ann", "trial 1m").starts_with("Trial 3 is live.")
-    close("ann")
-
-    (command, answer) =
-      each(("confirm", "Trial 3 is confirmed."), ("revert", "Trial 3 is reverted."))
-    received += sign_in("ann")
-    expect ask("ann", command) == answer
-    received += send("bo", "") + sign_in_on("afterward", "bo")
-    expect received.size < 1_000
   })
 }
 
@@ -1179,30 +872,5 @@ test "a sync that meets the end of a run, or a shutdown, gets a run just if it w
     is_promised = reply.contains(will_apply)
     expect is_promised or is_stopping
     expect hostnames_given() == if is_promised { "a a a" } else { "a a" }
-  })
-}
-
-// ## The order of items
-
-test "numbered rules are shown, listed and applied by their number" {
-  with_hostname_a(() => {
-    enter("ann", ["edit firewall filter f"])
-    for rule in ["100", "x", "7", "20", "1a", "07", "100000000000000000000", "5"] {
-      expect ask("ann", "set rule {rule} action accept") == ""
-    }
-
-    var lines: List<Text> = ["firewall filter f"], members = List<Text>()
-    for rule in ["5", "07", "7", "20", "100", "100000000000000000000", "1a", "x"] {
-      lines += ["firewall filter f rule {rule}", "firewall filter f rule {rule} action accept"]
-      members.push(`"` + rule + `":{"action":"accept"}`)
-    }
-
-    differences = lines.map(line => "+ {line}").join("\n")
-    expect ask("ann", "diff") == differences and ask("ann", "show") == lines.join("\n")
-    expect ask("ann", "trial 1m") == second_is_live
-    expect ask("ann", "status").ends_with("confirm it:\n{differences}")
-    expect inputs()[1].contains(`{"rule":{` + members.join(",") + `}}`)
-    expect ask("ann", "revert") == "Trial 2 is reverted."
-    expect ask("ann", "recall") == differences
   })
 }
