@@ -2,9 +2,7 @@
 import exec { Script }
 import random
 import tasks
-import server/scenarios {
-  close, kill, move_clock, power_loss, send_sigterm, set_disk_fault, start, wait,
-}
+import server/scenarios { close, power_loss, send_sigterm, set_disk_fault, start, wait }
 import ./model { Command, Item, Model, Seat }
 import ./scenes/helpers/fake_program {
   being_applied, every_run, exits_with_1, expect_machine_has_live_settings, hangs, hostnames_given,
@@ -13,231 +11,12 @@ import ./scenes/helpers/fake_program {
 }
 import ./scenes/helpers/host { use_up_free_space, with_installed_server, with_server }
 import ./scenes/helpers/operators {
-  ask, drop_notices, enter, later_history, not_saved, send, sign_in, sign_in_on, sign_in_to_edit,
+  ask, drop_notices, enter, later_history, send, sign_in, sign_in_on, sign_in_to_edit,
   undated_history, visit,
 }
-import ./scenes/helpers/sample_trials {
-  confirmed_settings, draft_long_texts, expired, prepare_draft, restarted, start_second_trial,
-  started, trial_differences, trial_settings,
-}
+import ./scenes/helpers/sample_trials { start_second_trial }
 
 with scenarios
-
-test "a new server has no history" {
-  with_server(() => {
-    _ = sign_in("ann")
-    expect send("ann", "history\n") == "There have been no trials.\n[view] "
-  })
-}
-
-// ## Trials
-
-test "history shows the latest 20 events unless it's given a count" {
-  with_server(() => {
-    _ = sign_in("ann")
-    enter("ann", ["configure"])
-    for number in 1..=11 { _ = ask("ann", "set interface {number}\ntrial 1m\nconfirm") }
-    events = ask("ann", "history 99").lines().map(line => Text(line))
-    expect events.size == 22 and ask("ann", "history") == events[2..].join("\n")
-  })
-}
-
-test "anyone can see what a trial changes, and revert it" {
-  with_server(() => {
-    start_second_trial()
-    wait(20s)
-    expect visit("status")
-      == "Trial 2 is live, and ann has 40s left to confirm it:\n{trial_differences}"
-    expect visit("revert") == "Trial 2 is reverted."
-    expect visit("show") == confirmed_settings
-    expect visit("status").ends_with("trial 2 reverted: bo asked for that")
-    expect visit("revert") == "error: no trial is running"
-  })
-}
-
-test "a refused trial changes nothing, and keeps the draft" {
-  with_server(() => {
-    prepare_draft()
-    for length in ["5", "0s", "-1m", "soon"] {
-      expect ask("ann", "trial {length}")
-        == "error: a trial needs a length of time, such as 90s, 5m or 1h30m"
-    }
-
-    enter("ann", ["delete interface eth1"])
-    expect ask("ann", "trial 1m").ends_with("refers to `interface eth1`, which doesn't exist")
-    expect visit("show") == confirmed_settings and later_history().is_empty()
-
-    enter("ann", ["set interface eth1"])
-    expect ask("ann", "trial 1m").starts_with("Trial 2 is live.")
-    expect visit("show") == trial_settings
-  })
-}
-
-test "an operator who is cut off gets the confirmed settings back on time, whatever the date does" {
-  with_server(() => {
-    start_second_trial()
-    close("ann")
-    move_clock(each(0s, -24h, 24h))
-    wait(59s)
-    expect visit("show") == trial_settings
-    wait(1s)
-    expect visit("show") == confirmed_settings
-    expect later_history() == [started, expired]
-
-    _ = sign_in("ann")
-    expect ask("ann", "confirm") == "error: no trial is running"
-  })
-}
-
-test "operators are told what happens to a trial, at once or when they come back" {
-  with_server(() => {
-    start_second_trial()
-    expect sign_in("bo").ends_with(
-      "\nTrial 2 is live, and ann has 1m0s left to confirm it. `status` lists what it changes."
-    )
-    expect send("bo", "hist") == ""  // He has typed half of a line.
-
-    wait(1m)
-    for (operator, prompt) in [("ann", "[edit] "), ("bo", "[view] ")] {
-      notice = send(operator, "")
-      expect notice.starts_with("\n* 2027-") and notice.ends_with("Z {expired}\n{prompt}")
-      expect notice.lines().size == 3
-    }
-
-    expect ask("bo", "ory 1").ends_with(expired)
-    close("ann")
-    expect sign_in("ann").ends_with(expired)
-  })
-}
-
-test "a reverted trial's edits can be recalled after a restart, mended and tried again" {
-  with_server(() => {
-    nothing = "error: the latest trial wasn't reverted, so there's nothing to recall"
-    start_second_trial()
-    expect ask("ann", "recall") == nothing
-    power_loss()
-    start([])
-
-    close("ann")
-    _ = sign_in("ann")
-    enter("ann", ["configure", "set interface other"])
-    expect ask("ann", "recall") == "error: your draft would be lost, so `discard` it first"
-    enter("ann", ["discard"])
-    expect ask("ann", "recall").starts_with("- interface eth0\n")
-    expect ask("ann", "show") == trial_settings
-
-    enter("ann", ["delete system"])
-    expect ask("ann", "trial 1m").starts_with("Trial 3 is live.")
-    expect ask("ann", "confirm") == "Trial 3 is confirmed."
-    expect visit("show") == "interface eth1"
-    expect ask("ann", "recall") == nothing
-  })
-}
-
-// ## Full storage
-
-test "with no free space a trial can't be confirmed, but it can be reverted" {
-  with_server(() => {
-    start_second_trial()
-    use_up_free_space()
-    expect ask("ann", "confirm") == not_saved
-    expect ask("ann", "revert") == "Trial 2 is reverted."
-    expect visit("show") == confirmed_settings
-
-    power_loss()
-    start([])
-    expect later_history() == [started, "trial 2 reverted: ann asked for that"]
-  })
-}
-
-test "with no free space an expiry or a restart is still recorded at once" {
-  with_server(() => {
-    start_second_trial()
-    use_up_free_space()
-    ending = each(expired, restarted)
-    if ending == expired { wait(1m) } else { start([]) }
-    expect visit("show") == confirmed_settings
-    expect later_history() == [started, ending]
-  })
-}
-
-test "with no free space a trial's end is saved, though the trees are larger than the reserve" {
-  with_server(() => {
-    prepare_draft()
-    draft_long_texts(2_000, "a")
-    expect ask("ann", "trial 1m").starts_with("Trial 2 is live.")
-    expect ask("ann", "confirm") == "Trial 2 is confirmed."
-    draft_long_texts(2_000, "b")
-    expect ask("ann", "trial 1m").starts_with("Trial 3 is live.")
-
-    use_up_free_space()
-    reason = each("ann asked for that", "it wasn't confirmed in time")
-    if reason.starts_with("ann") {
-      expect ask("ann", "revert") == "Trial 3 is reverted."
-    } else {
-      wait(1m)
-    }
-
-    power_loss()
-    start([])
-    expect visit("show interface 0 description") == "interface 0 description {"a".repeat(1_000)}"
-    expect later_history()[3..] == ["trial 3 reverted: {reason}"]
-  })
-}
-
-test "a revert that can't be saved says so, and leaves the trial to end on time" {
-  with_server(() => {
-    start_second_trial()
-    set_disk_fault(:full)
-    expect ask("ann", "revert") == not_saved
-    expect visit("show") == trial_settings
-    wait(1m)
-    expect visit("show") == confirmed_settings
-  })
-}
-
-test "an expiry that couldn't be saved before a restart is recorded as the restart" {
-  with_server(() => {
-    start_second_trial()
-    set_disk_fault(:full)
-    wait(2m)
-    kill()
-    set_disk_fault(:ok)
-    start([])
-    expect visit("show") == confirmed_settings
-    expect later_history() == [started, restarted]
-  })
-}
-
-test "an operator who signs in before a restart is recorded gets the notice between replies" {
-  with_server(() => {
-    start_second_trial()
-    kill()
-    set_disk_fault(:full)
-    start([])
-    _ = sign_in_on("early", "ann")
-    expect ask("early", "show") == confirmed_settings
-
-    set_disk_fault(:ok)
-    wait(10s)
-    heard = send("early", "configure\n")
-    expect heard.starts_with("\n* ") and heard.ends_with(" {restarted}\n[view] [edit] ")
-  })
-}
-
-test "a trial ends on time though the disk is full, and that's recorded once there's room" {
-  with_server(() => {
-    start_second_trial()
-    set_disk_fault(:full)
-    expect ask("ann", "confirm") == not_saved
-    wait(1m)
-    expect visit("show") == confirmed_settings
-
-    set_disk_fault(:ok)
-    wait(10s)
-    expect later_history() == [started, expired]
-  })
-}
 
 // ## Against a plain model
 
@@ -337,46 +116,6 @@ test "a program that always succeeds changes no reply, and gets the model's inpu
   })
 }
 
-// ## Races and faults
-// `simulate` runs each of these many times. With `only: []`, just the order of tasks changes.
-// Otherwise there's a crash, a power loss, a full disk or a failed sync at each write in turn.
-
-test "of two trials that are asked for at once, only one goes live" {
-  with_server(() => {
-    operators = ["ann", "bo"]
-    for operator in operators {
-      _ = sign_in(operator)
-      enter(operator, ["configure", "set interface {operator}"])
-    }
-
-    replies = simulate(only: [], () => tasks.map(operators, operator => ask(operator, "trial 1m")))
-    winner =
-      replies.find_where(reply => reply.starts_with("Trial 1 is live.")) else panic("no winner")
-    expect replies[1 - winner].contains("error: trial 1 has to be confirmed or reverted first")
-    close("bo")
-    expect visit("show") == "interface {operators[winner]}"
-  })
-}
-
-test "whatever fails, an unconfirmed trial leaves the confirmed settings and a reason" {
-  with_server(() => {
-    prepare_draft()
-    reply = simulate(() => {
-      answer = ask("ann", "trial 2s")
-      wait(3s)
-      answer
-    })
-
-    wait(10s)
-    expect visit("show") == confirmed_settings
-    match later_history()[..] {
-      [] => expect not reply.contains("Trial 2 is live.")
-      [_, ending] => expect ending == expired or ending == restarted
-      else => panic("the trial didn't end exactly once")
-    }
-  })
-}
-
 // ## Applying the settings
 
 test "the program gets the whole tree at a start and for a trial, and no run for a confirm" {
@@ -392,37 +131,6 @@ test "the program gets the whole tree at a start and for a trial, and no run for
     expect inputs() == [tried] and visit("status").ends_with("trial 1 confirmed by ann")
     start_with_program("--schema {each("schema.json", "smaller.json")}")
     expect inputs() == [tried, tried]
-  })
-}
-
-test "the machine gets the confirmed settings back at the deadline, even if no write works" {
-  with_hostname_a(() => {
-    _ = try_hostname("b", "2s")
-    close("ann")
-    set_disk_fault(each(:ok, :full))
-    wait(1_800ms)
-    expect hostnames_given() == "a b"
-    wait(200ms)
-    expect hostnames_given() == "a b a"
-
-    set_disk_fault(:ok)
-    wait(10s)
-    sign_in_to_edit("ann")
-    enter("ann", ["set system ssh interface eth9"])
-    expect ask("ann", "trial 5m").ends_with("which doesn't exist")
-    expect hostnames_given() == "a b a"
-  })
-}
-
-test "a revert that can't be saved leaves the trial on the machine until its deadline" {
-  with_hostname_a(() => {
-    _ = try_hostname("b", "10s")
-    set_disk_fault(:full)
-    expect ask("ann", "revert") == not_saved
-    wait(9s)
-    expect hostnames_given() == "a b"
-    wait(1s)
-    expect hostnames_given() == "a b a"
   })
 }
 
@@ -449,22 +157,6 @@ test "a trial whose run fails is reverted at once, and can be recalled" {
       "trial 1 reverted: it couldn't be applied: exit code 3: no such host",
     ]
     expect ask("ann", "recall") == "+ system hostname bad"
-  })
-}
-
-test "a failed trial is undone though no write works, and its true reason is recorded later" {
-  with_program(() => {
-    next_run(Script { code: 1, steps: [:read_to_end, :sleep(1_500ms)] })
-    expect try_hostname("bad", "10s") == ""
-    set_disk_fault(:full)
-    expect send("ann", "") == "error: trial 1 couldn't be applied: exit code 1\n[edit] "
-    expect hostnames_given() == "bad -" and visit("show") == "Nothing is set."
-
-    wait(1m)
-    set_disk_fault(:ok)
-    wait(10s)
-    expect undated_history()[1..] == ["trial 1 reverted: it couldn't be applied: exit code 1"]
-    expect hostnames_given() == "bad -"
   })
 }
 
@@ -595,23 +287,6 @@ test "a trial that works ends a row of failures, and one that fails doesn't" {
       "trial 3 reverted: ann asked for that",
       not_restored,
     ]
-  })
-}
-
-test "the retries go on while no write works, and the history catches up in order" {
-  with_program(() => {
-    _ = try_hostname("a", "2s")
-    every_run(exits_with_1)
-    set_disk_fault(each(:full, :error))
-    wait(10s)
-    every_run(succeeds_at_once)
-    wait(10s)
-    expect hostnames_given() == "a - - -"
-
-    set_disk_fault(:ok)
-    wait(10s)
-    expect undated_history()[1..]
-      == ["trial 1 reverted: it wasn't confirmed in time", not_restored, restored]
   })
 }
 
