@@ -1,5 +1,6 @@
-// A slow, plain console, written from SPEC.md and NOTES.md, for main.tests to compare the server
-// with. It shares no code with the server. Its trees map a place to the line that shows it.
+// A slow, plain console, written from SPEC.md and NOTES.md, for scenes/random_sessions.tests to
+// compare the server with. It shares no code with the server. Its trees map a place to the line
+// that shows it.
 
 // A connection, and who has signed in on it.
 pub table Seat | operator: Str {
