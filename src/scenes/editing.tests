@@ -2,7 +2,7 @@
 import server/scenarios { write_bytes }
 import ./helpers/fake_program { inputs, with_hostname_a }
 import ./helpers/host { with_server }
-import ./helpers/operators { ask, enter, send, sign_in }
+import ./helpers/operators { ask, enter, send, sign_in, sign_in_to_edit }
 import ./helpers/sample_trials { second_is_live }
 
 with scenarios
@@ -104,7 +104,31 @@ test "check lists a draft's problems until they're mended" {
   })
 }
 
+test "a network with no prefix length is one host" {
+  with_server(() => {
+    sign_in_to_edit("ann")
+    enter("ann", ["set route r destination 10.1.0.0"])
+    expect ask("ann", "show") == "route r\nroute r destination 10.1.0.0/32"
+  })
+}
+
 // ## The order of items
+
+test "numbered items are shown by their number, but offered and checked in ASCII order" {
+  with_server(() => {
+    sign_in_to_edit("ann")
+    enter("ann", ["set route 9", "set route 10"])
+    expect ask("ann", "show") == "route 9\nroute 10"
+    expect ask("ann", "delete route ?") == "10\n9"
+    expect ask("ann", "check") == """
+      error: the draft can't go live:
+        `route 10 destination` is required
+        `route 10 interface` is required
+        `route 9 destination` is required
+        `route 9 interface` is required
+      """
+  })
+}
 
 test "numbered rules are shown, listed and applied by their number" {
   with_hostname_a(() => {

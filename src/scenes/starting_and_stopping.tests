@@ -52,6 +52,21 @@ test "a second server on the same data and port runs nothing" {
   })
 }
 
+test "with DATA_THERE=1, the server doesn't start once its data is lost, and runs nothing" {
+  with_hostname_a(() => {
+    send_sigterm()
+    main_host().edit_disk(disk => {
+      disk.files.retain((path, _) => not path.contains("data"))
+      disk.folders.retain((path, _) => not path.contains("data"))
+    })
+
+    since = checkpoint()
+    start_with_program("DATA_THERE=1")
+    expect since.exit_codes() == [2] and since.was_logged("DATA_THERE")
+    expect hostnames_given() == "a"
+  })
+}
+
 // ## Before the first trial
 
 const nothing_to_apply = "error: there are no settings to apply yet"
