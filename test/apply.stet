@@ -2,11 +2,13 @@
 // variables and the processes that a program starts.
 import exec
 import io
-import net
 import system
 import tasks
 import server/listener { Connection }
-import ./client { ask, port, read_reply, sign_in, start_server, wait_until_applied, write_program }
+import ./client {
+  as_ann, ask, becomes_true, read_reply, start_server, stop_cleanly, wait_until_applied,
+  write_program,
+}
 
 // Tries her draft with a program that runs `body`, and leaves her with that draft again.
 fn check_trial(edit ann: Connection, body: Str, expected: Str) {
@@ -55,6 +57,21 @@ const leaves_a_service = """
   echo $! > service
   """
 
+// She's still connected, and her trial has left a service behind.
+fn check_shutdown_during_trial(edit ann: Connection, server: exec.Child) {
+  wait_until_applied(edit ann)
+  write_program(leaves_a_service)
+  _ = ask(edit ann, "trial 1h", "Trial ")
+
+  // The last run takes longer than the listener's own shutdown may.
+  write_program("sleep 5; cat > given")
+  stop_cleanly(server)
+  if io.read_text("given") != `{}` { panic("the shutdown didn't restore the machine") }
+
+  _ = tasks.sleep(2s)
+  if not is_running("service") { panic("the service wasn't left alone") }
+}
+
 fn main() {
   io.save(
     "schema.json",
@@ -62,27 +79,19 @@ fn main() {
   )
   write_program("")
   server = start_server(["--apply", "./apply", "--apply-timeout", "8s"])
-  socket = net.connect("127.0.0.1", port())
-  var ann = sign_in(socket)
-  _ = ask(edit ann, "configure")
-  for note in 0..300 {
-    _ = ask(edit ann, "set note {note} text {"a".repeat(1_000)}")
-  }
+  as_ann(ann => {
+    _ = ask(edit ann, "configure")
+    for note in 0..300 {
+      _ = ask(edit ann, "set note {note} text {"a".repeat(1_000)}")
+    }
 
-  check_bad_programs(edit ann)
-  check_failed_run_keeps_its_service(edit ann)
+    check_bad_programs(edit ann)
+    check_failed_run_keeps_its_service(edit ann)
+    check_shutdown_during_trial(edit ann, server)
+  })
 
-  wait_until_applied(edit ann)
-  write_program(leaves_a_service)
-  _ = ask(edit ann, "trial 1h", "Trial ")
-
-  // The last run takes longer than the listener's own shutdown may.
-  write_program("sleep 5; cat > given")
-  if exec.stop(server, :term, 30s) is not :exited(0) { panic("the server didn't stop cleanly") }
-  if io.read_text("given") != `{}` { panic("the shutdown didn't restore the machine") }
-
-  _ = tasks.sleep(2s)
-  if not is_running("service") { panic("the service wasn't left alone") }
   io.save("finished", "")
-  while is_running("service") or is_running("rescuer") { _ = tasks.sleep(100ms) }
+  if not becomes_true(() => not is_running("service") and not is_running("rescuer")) {
+    panic("the services didn't finish")
+  }
 }

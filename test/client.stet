@@ -41,6 +41,22 @@ pub fn start_server(flags: [Text], has_terminal: Bool = false) -> exec.Child {
   server
 }
 
+pub fn stop_cleanly(server: exec.Child, time_limit: Duration = 30s) {
+  if exec.stop(server, :term, time_limit) is not :exited(0) {
+    panic("the server didn't stop cleanly")
+  }
+}
+
+// Asks ten times a second, and returns false if it's still not so after 30 seconds.
+pub fn becomes_true<E>(condition: fn() -> Bool fails E) -> Bool {
+  for _ in 0..300 {
+    if condition() { return true }
+    _ = tasks.sleep(100ms)
+  }
+
+  false
+}
+
 // Returns what comes before the next prompt. No value in this test has a bracket.
 pub fn read_to_prompt(edit connection: Connection) -> Text {
   reply = connection.read_until('[', 1 << 30)
@@ -67,18 +83,17 @@ pub fn ask(edit connection: Connection, line: Str, beginning: Str = "") -> Text 
   reply
 }
 
-pub fn sign_in(socket: net.Conn) -> Connection {
-  var connection = listener.wrap_outgoing(socket.id(), 60s)
-  _ = read_reply(edit connection)
-  _ = ask(edit connection, "login 0123456789abcdef", "Signed in as ann.")
-  connection
+// Signs in on a new connection, which is closed once `work` is done.
+pub fn as_ann<R, E>(work: fn(edit Connection) -> R fails E) -> R {
+  socket = net.connect("127.0.0.1", port())
+  var ann = listener.wrap_outgoing(socket.id(), 60s)
+  _ = read_reply(edit ann)
+  _ = ask(edit ann, "login 0123456789abcdef", "Signed in as ann.")
+  work(edit ann)
 }
 
 pub fn wait_until_applied(edit ann: Connection) {
-  for _ in 0..300 {
-    if not ask(edit ann, "status").contains("live settings") { return }
-    _ = tasks.sleep(100ms)
+  if not becomes_true(() => not ask(edit ann, "status").contains("live settings")) {
+    panic("the live settings were never applied")
   }
-
-  panic("the live settings were never applied")
 }

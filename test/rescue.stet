@@ -4,9 +4,9 @@ import exec
 import io
 import net
 import tasks
-import server/listener { Connection }
 import ./client {
-  ask, launch_server, port, sign_in, start_server, wait_until_applied, write_program,
+  as_ann, ask, becomes_true, launch_server, port, start_server, stop_cleanly, wait_until_applied,
+  write_program,
 }
 
 // The program notes each input, and ends once there's no file `held`.
@@ -17,26 +17,16 @@ fn hostnames_given() -> Text {
 }
 
 fn wait_until_given(hostnames: Str) {
-  for _ in 0..300 {
-    if hostnames_given() == hostnames { return }
-    _ = tasks.sleep(100ms)
+  if not becomes_true(() => hostnames_given() == hostnames) {
+    panic("the program got `{hostnames_given()}`, and not `{hostnames}`")
   }
-
-  panic("the program got `{hostnames_given()}`, and not `{hostnames}`")
-}
-
-fn as_ann<E>(work: fn(edit Connection) fails E) {
-  socket = net.connect("127.0.0.1", port())
-  var ann = sign_in(socket)
-  _ = ask(edit ann, "configure")
-  work(edit ann)
 }
 
 // The terminal closes during the trial's own run.
 fn check_closed_terminal() {
   server = start_server(["--apply", "./apply"], has_terminal: true)
   as_ann(ann => {
-    for line in ["set hostname a", "trial 1m", "confirm", "set hostname b"] {
+    for line in ["configure", "set hostname a", "trial 1m", "confirm", "set hostname b"] {
       _ = ask(edit ann, line)
     }
 
@@ -51,20 +41,20 @@ fn check_closed_terminal() {
   wait_until_given("a b a")
   as_ann(ann => {
     wait_until_applied(edit ann)
-    while not ask(edit ann, "history").contains("trial 2 reverted") { _ = tasks.sleep(100ms) }
-    if not ask(edit ann, "history").ends_with("trial 2 reverted: it wasn't confirmed in time\n") {
-      panic("the hangup ended the trial")
+    expired = "trial 2 reverted: it wasn't confirmed in time\n"
+    if not becomes_true(() => ask(edit ann, "history").ends_with(expired)) {
+      panic("the trial didn't end at its deadline")
     }
   })
 
-  if exec.stop(server, :term, 30s) is not :exited(0) { panic("the server didn't stop cleanly") }
+  stop_cleanly(server)
 }
 
 fn check_taken_port() {
   io.save("given", "")
   killed = start_server(["--apply", "./apply"])
   as_ann(ann => {
-    for line in ["set hostname c", "trial 1h"] { _ = ask(edit ann, line) }
+    for line in ["configure", "set hostname c", "trial 1h"] { _ = ask(edit ann, line) }
   })
 
   _ = exec.stop(killed, :kill, 10s)

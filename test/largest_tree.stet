@@ -1,10 +1,9 @@
-// Runs the built server, for what a simulation can't show: real sockets, signals, time and sizes.
+// Puts the largest tree through the built server, since a simulation doesn't show what that costs.
 import exec
 import io
-import net
 import server/listener { Connection }
 import ./client {
-  ask, port, read_to_prompt, sign_in, start_server, wait_until_applied, write_program,
+  as_ann, ask, read_to_prompt, start_server, stop_cleanly, wait_until_applied, write_program,
 }
 
 // The largest tree: seven lists deep, with the longest names and values, and 10,000 entries.
@@ -42,9 +41,7 @@ fn expect_lines(reply: Str, count: Int) {
 }
 
 // Returns the confirmed settings, and leaves the largest possible change on trial.
-fn confirm_one_and_try_another() -> Text {
-  socket = net.connect("127.0.0.1", port())
-  var ann = sign_in(socket)
+fn confirm_one_and_try_another(edit ann: Connection) -> Text {
   _ = ask(edit ann, "configure")
   for_each_value(edit ann, "set", "a".repeat(1_000))
   _ = ask(edit ann, "check", "The draft has no problems.")
@@ -61,9 +58,7 @@ fn confirm_one_and_try_another() -> Text {
   confirmed
 }
 
-fn check_restored_and_let_expire(confirmed: Str) {
-  socket = net.connect("127.0.0.1", port())
-  var ann = sign_in(socket)
+fn check_restored_and_let_expire(edit ann: Connection, confirmed: Str) {
   if ask(edit ann, "show") != confirmed { panic("the restart didn't restore the settings") }
 
   _ = ask(edit ann, "configure")
@@ -82,18 +77,14 @@ fn check_restored_and_let_expire(confirmed: Str) {
   }
 }
 
-fn try_recalled_draft() {
-  socket = net.connect("127.0.0.1", port())
-  var ann = sign_in(socket)
+fn try_recalled_draft(edit ann: Connection) {
   _ = ask(edit ann, "configure")
   _ = ask(edit ann, "recall", "- ")
   _ = ask(edit ann, "trial 1h", "Trial 4 is live.")
 }
 
 // The machine drifts, which here means that it loses its file, and she puts that right.
-fn sync_lost_file() {
-  socket = net.connect("127.0.0.1", port())
-  var ann = sign_in(socket)
+fn sync_lost_file(edit ann: Connection) {
   wait_until_applied(edit ann)
   io.remove("given")
   _ = ask(edit ann, "sync", "The settings will be applied again.")
@@ -110,19 +101,19 @@ fn expect_given(letter: Str) {
 fn main() {
   io.save("schema.json", largest_schema())
   first = start_server([])
-  confirmed = confirm_one_and_try_another()
+  confirmed = as_ann(confirm_one_and_try_another)
   _ = exec.stop(first, :kill, 10s)
 
   second = start_server([])
-  check_restored_and_let_expire(confirmed)
-  if exec.stop(second, :term, 10s) is not :exited(0) { panic("the server didn't stop cleanly") }
+  as_ann(ann => check_restored_and_let_expire(edit ann, confirmed))
+  stop_cleanly(second, time_limit: 10s)
 
   write_program("cat > given")
   third = start_server(["--apply", "./apply"])
-  sync_lost_file()
+  as_ann(sync_lost_file)
   expect_given("a")
-  try_recalled_draft()
+  as_ann(try_recalled_draft)
   expect_given("b")
-  if exec.stop(third, :term, 30s) is not :exited(0) { panic("the server didn't stop cleanly") }
+  stop_cleanly(third)
   expect_given("a")
 }
