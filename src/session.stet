@@ -12,7 +12,7 @@ import ./schema { Schema }
 import ./state { database, save_change, State }
 import ./tree { Place, Tree }
 import ./trial_commands { StartedTrial }
-import ./trials { Revision }
+import ./trials { Confirmation, Revision }
 import ./uptime { Now, Run }
 
 const default_history_size = 20
@@ -191,10 +191,10 @@ fn Session.run_command(
         and identical(proposal.draft, old @draft)
         and proposal.reviewed == old @reviewed
         and identical(proposal.schema, schema)
-      :confirm(by, trial, was_sent_ahead) => command is :confirm
-        and by == old @operator
-        and trial == old @known_trial
-        and was_sent_ahead == (old @lines_sent_ahead > 0)
+      :confirm(confirmation) => command is :confirm
+        and confirmation.operator == old @operator
+        and confirmation.trial == old @known_trial
+        and confirmation.was_sent_ahead == (old @lines_sent_ahead > 0)
       :revert(by) => command is :revert and by == old @operator
       :record_lapse | :record_report(_) => false
     }
@@ -220,7 +220,7 @@ fn Session.run_command(
     }
     :discard => @draft = Draft()
     :trial => return @start_trial(schema, run, operands)
-    :confirm => return trial_commands.confirm(run, @operator, @known_trial, @lines_sent_ahead > 0)
+    :confirm => return trial_commands.confirm(run, @confirmation())
     :revert => return trial_commands.revert(run, @operator)
     :recall => return @recall(live, revision, state.reverted_draft(now))
     :status => {
@@ -259,6 +259,10 @@ fn Session.start_trial(edit self, schema: Schema, run: Run, operands: [Text]) ->
   if run.now().verdict is :not_needed { return started.usual_reply() }
   @unanswered_trial = started
   ""
+}
+
+fn Session.confirmation(self) -> Confirmation {
+  Confirmation { operator: @operator, trial: @known_trial, was_sent_ahead: @lines_sent_ahead > 0 }
 }
 
 fn Session.recall(edit self, live: Tree, revision: Revision, take reverted: Draft?) -> Text {

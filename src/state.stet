@@ -9,7 +9,7 @@ import ./refusal { refusal }
 import ./review
 import ./schema { Schema }
 import ./tree { Place, Tree }
-import ./trials { Revision, Settings, Trial }
+import ./trials { Confirmation, Revision, Settings, Trial }
 import ./uptime { Now, Run }
 
 const max_events = 100_000  // Older ones are dropped.
@@ -93,7 +93,7 @@ pub data Proposal {
 
 pub type Request =
   | start(Proposal)
-  | confirm(by: Str, trial: Int, was_sent_ahead: Bool)
+  | confirm(Confirmation)
   | revert(by: Str)
   | record_lapse
   | record_report(RestoreReport)
@@ -135,16 +135,16 @@ fn State.apply(edit self, request: Request, now: Now, at: Moment) {
 
   // **Confirming.** It works exactly for the trial that she means, if that's her own, in time and
   // accepted by the machine, unless it was sent ahead. Nothing else changes the confirmed settings.
-  claim if request is :confirm(operator, number, was_sent_ahead) {
+  claim if request is :confirm(confirmation) {
     succeeds
       == (was_running
-        and earlier.trial?.owner == operator
-        and earlier.trial?.version.number == number
-        and (now.verdict is :not_needed or now.verdict == :accepted(number))
-        and not was_sent_ahead)
+        and earlier.trial?.owner == confirmation.operator
+        and earlier.trial?.version.number == confirmation.trial
+        and (now.verdict is :not_needed or now.verdict == :accepted(confirmation.trial))
+        and not confirmation.was_sent_ahead)
   }
 
-  claim if succeeds and request is :confirm(_, _, _) {
+  claim if succeeds and request is :confirm(_) {
     identical(some(@settings().confirmed), earlier.trial?.version)
   } else {
     identical(@settings().confirmed, earlier.confirmed)
@@ -208,8 +208,7 @@ fn State.apply(edit self, request: Request, now: Now, at: Moment) {
   @revert_if_lapsed(now, at)
   match request {
     :start(proposal) => @start_trial(proposal, now, at)
-    :confirm(operator, number, was_sent_ahead) =>
-      @confirm_trial(operator, number, was_sent_ahead, now, at)
+    :confirm(confirmation) => @confirm_trial(confirmation, now, at)
     :revert(operator) => @revert_trial(:requested(operator), at)
     :record_lapse => {}
     :record_report(report) =>
@@ -230,19 +229,12 @@ fn State.start_trial(edit self, proposal: Proposal, now: Now, at: Moment) {
   @record(Event { at, trial, action: :started(operator, length) })
 }
 
-fn State.confirm_trial(
-  edit self,
-  operator: Str,
-  number: Int,
-  was_sent_ahead: Bool,
-  now: Now,
-  at: Moment,
-) {
+fn State.confirm_trial(edit self, confirmation: Confirmation, now: Now, at: Moment) {
   var settings = @settings()
-  trial = settings.confirm(operator, number, was_sent_ahead, now)
+  trial = settings.confirm(confirmation, now)
   @set_settings(settings)
   @unconfirmed_draft = none
-  @record(Event { at, trial, action: :confirmed(operator) })
+  @record(Event { at, trial, action: :confirmed(confirmation.operator) })
 }
 
 fn State.revert_trial(edit self, take reason: Reason, at: Moment) {
@@ -298,7 +290,7 @@ spec fn is_trial_of(trial: Trial, proposal: Proposal, confirmed: Tree, now: Now)
 spec fn is_true_ending(event: Event, trial: Trial, request: Request, now: Now) -> Bool {
   event.trial == trial.version.number and match event.action {
     :confirmed(by) =>
-      request is :confirm(operator, _, _) and operator == by and is_running(trial, now)
+      request is :confirm(confirmation) and confirmation.operator == by and is_running(trial, now)
     :reverted(:requested(by)) =>
       request is :revert(operator) and operator == by and is_running(trial, now)
     :reverted(:expired) =>

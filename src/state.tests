@@ -2,6 +2,7 @@ import ./examples { draft_with, example_schema }
 import ./refusal { Refusal }
 
 const epoch = Moment.epoch()
+const by_ann = Confirmation { operator: "ann", trial: 1, was_sent_ahead: false }
 
 fn at(uptime: Duration) -> Now { Now { run_id: "first", uptime, verdict: :not_needed } }
 
@@ -34,12 +35,10 @@ fn revert_quietly(edit state: State) -> Int {
   1
 }
 
-fn confirm_quietly(edit state: State) -> Int {
-  state.saved_settings.confirm("ann", 1, was_sent_ahead: false, at(1s))
-}
+fn confirm_quietly(edit state: State) -> Int { state.saved_settings.confirm(by_ann, at(1s)) }
 
 test "the rules allow each way in which a trial ends" {
-  expect is_allowed(state => apply_at(edit state, :confirm("ann", 1, was_sent_ahead: false), 1s))
+  expect is_allowed(state => apply_at(edit state, :confirm(by_ann), 1s))
   expect is_allowed(state => apply_at(edit state, :revert("bo"), 1s))
   expect is_allowed(state => apply_at(edit state, :record_lapse, 1m))
   expect is_allowed(state => start_at(edit state, 1m))

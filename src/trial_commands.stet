@@ -8,7 +8,7 @@ import ./refusal { refusal, Refusal }
 import ./schema { Schema }
 import ./state { database, save_change, Proposal, Request, State }
 import ./tree
-import ./trials { Revision, Settings, Trial }
+import ./trials { Confirmation, Revision, Settings, Trial }
 import ./uptime { Now, Run }
 import ./waiting { wait_until }
 import ./watchdog
@@ -65,8 +65,8 @@ fn bad_length() -> Refusal {
   refusal("a trial needs a length of time, such as 90s, 5m or 1h30m")
 }
 
-pub fn confirm(run: Run, operator: Str, trial: Int, was_sent_ahead: Bool) -> Text {
-  number = save(run, :confirm(operator, trial, was_sent_ahead))
+pub fn confirm(run: Run, confirmation: Confirmation) -> Text {
+  number = save(run, :confirm(confirmation))
   "Trial {number} is confirmed.\n"
 }
 

@@ -27,6 +27,13 @@ pub fn Trial.lapse(self, now: Now) -> Reason? {
   if now.uptime >= @ends { :expired } else { none }
 }
 
+// What's known of a `confirm`.
+pub data Confirmation {
+  operator: Str,
+  trial: Int,            // The one that she means, so that a late `confirm` can't keep the next.
+  was_sent_ahead: Bool,  // Whether it arrived before its trial's reply.
+}
+
 pub type Settings {
   pub readonly confirmed: Version = Version { number: 0, tree: Frozen.of(Map()) },
   pub readonly trial: Trial? = none,  // It stays here after it lapses, until that's recorded.
@@ -106,25 +113,18 @@ pub fn Settings.start(
   @trial_count
 }
 
-// `number` is the trial that she means, so that a `confirm` that came too late for one can't keep
-// the next. Returns that number. A `confirm` was sent ahead if it arrived before its trial's reply.
-pub fn Settings.confirm(
-  edit self,
-  operator: Str,
-  number: Int,
-  was_sent_ahead: Bool,
-  now: Now,
-) -> Int {
+// Keeps the running trial, and returns its number.
+pub fn Settings.confirm(edit self, confirmation: Confirmation, now: Now) -> Int {
   // **Confirming.** It works exactly for her own trial, in time and once the machine has accepted
   // it, unless it was sent ahead. It keeps just what was live.
   claim succeeds
     == (old @trial is some(trial)
-      and trial.version.number == number
-      and trial.owner == operator
+      and trial.version.number == confirmation.trial
+      and trial.owner == confirmation.operator
       and trial.run_id == now.run_id
       and now.uptime < trial.ends
-      and (now.verdict is :not_needed or now.verdict == :accepted(number))
-      and not was_sent_ahead)
+      and (now.verdict is :not_needed or now.verdict == :accepted(confirmation.trial))
+      and not confirmation.was_sent_ahead)
   claim if succeeds {
     @trial is none and identical(@confirmed, (old self).live(now))
   }
@@ -132,18 +132,17 @@ pub fn Settings.confirm(
   claim if fails { identical(self, old self) }
 
   trial = @running_trial(now) else fail refusal("no trial is running")
-  if not now.verdict.accepts(trial.version.number) {
-    fail refusal("trial {trial.version.number} is still being applied")
+  number = trial.version.number
+  if not now.verdict.accepts(number) { fail refusal("trial {number} is still being applied") }
+  if confirmation.operator != trial.owner {
+    fail refusal("only {trial.owner} can confirm this trial")
   }
 
-  if trial.owner != operator { fail refusal("only {trial.owner} can confirm this trial") }
-  if trial.version.number != number {
-    fail refusal(
-      "trial {trial.version.number} began on another connection, so check `status` first"
-    )
+  if confirmation.trial != number {
+    fail refusal("trial {number} began on another connection, so check `status` first")
   }
 
-  if was_sent_ahead {
+  if confirmation.was_sent_ahead {
     fail refusal("that confirm was sent before trial {number} was live, so enter it again")
   }
 

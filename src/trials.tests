@@ -5,13 +5,17 @@ fn at(uptime: Duration, run_id: Str = "first") -> Now {
   Now { run_id, uptime, verdict: :not_needed }
 }
 
+fn confirm_by(operator: Str, trial: Int) -> Confirmation {
+  Confirmation { operator, trial, was_sent_ahead: false }
+}
+
 const first_lines: [Str] = ["interface eth0", "system ssh interface eth0"]
 
 // Ann's first trial has been confirmed.
 fn confirmed_once() -> Settings {
   var settings = Settings()
   expect settings.start(example_schema(), draft_with(first_lines), "ann", 10s, at(0s)) == 1
-  expect settings.confirm("ann", 1, was_sent_ahead: false, at(1s)) == 1
+  expect settings.confirm(confirm_by("ann", 1), at(1s)) == 1
   settings
 }
 
@@ -32,35 +36,34 @@ test "a trial is live until its deadline, and only in the run that began it" {
 
 test "only its owner confirms a trial, and only in time" {
   var settings = on_trial()
-  expect settings.confirm("bo", 2, was_sent_ahead: false, at(101s)) fails Refusal {
+  expect settings.confirm(confirm_by("bo", 2), at(101s)) fails Refusal {
     message: "only ann can confirm this trial",
   }
 
-  expect settings.confirm("ann", 2, was_sent_ahead: false, at(160s)) fails Refusal {
+  expect settings.confirm(confirm_by("ann", 2), at(160s)) fails Refusal {
     message: "no trial is running",
   }
 
-  expect settings.confirm("ann", 2, was_sent_ahead: false, at(101s, "second")) fails Refusal { .. }
-  expect settings.confirm("ann", each(1, 3), was_sent_ahead: false, at(101s)) fails Refusal { .. }
-  expect settings.confirm("ann", 2, was_sent_ahead: false, at(160s - 1us)) == 2
+  expect settings.confirm(confirm_by("ann", 2), at(101s, "second")) fails Refusal { .. }
+  expect settings.confirm(confirm_by("ann", each(1, 3)), at(101s)) fails Refusal { .. }
+  expect settings.confirm(confirm_by("ann", 2), at(160s - 1us)) == 2
   expect settings.live(at(1h, "second")).tree.size == 3
 }
 
 test "a trial can be confirmed only once the machine has accepted that very one" {
   var settings = on_trial()
   waiting = Now { ..at(101s), verdict: each(:none_yet, :accepted(1), :rejected(1, "timed out")) }
-  expect settings.confirm("ann", 2, was_sent_ahead: false, waiting) fails Refusal {
+  expect settings.confirm(confirm_by("ann", 2), waiting) fails Refusal {
     message: "trial 2 is still being applied",
   }
 
   rejected = Now { ..waiting, verdict: :rejected(2, "timed out") }
   expect settings.live(rejected).tree.value == tree_with(first_lines)
-  expect settings.confirm("ann", 2, was_sent_ahead: false, rejected) fails Refusal {
+  expect settings.confirm(confirm_by("ann", 2), rejected) fails Refusal {
     message: "no trial is running",
   }
 
-  expect settings.confirm("ann", 2, was_sent_ahead: false, Now { ..waiting, verdict: :accepted(2) })
-    == 2
+  expect settings.confirm(confirm_by("ann", 2), Now { ..waiting, verdict: :accepted(2) }) == 2
 }
 
 test "having been sent ahead is the last reason to refuse a confirm" {
@@ -72,7 +75,8 @@ test "having been sent ahead is the last reason to refuse a confirm" {
     ("ann", 1, at(101s), "began on another connection"),
     ("ann", 2, at(101s), "was sent before trial 2 was live"),
   ] {
-    expect settings.confirm(operator, number, was_sent_ahead: true, now) fails Refusal(refused)
+    confirmation = Confirmation { operator, trial: number, was_sent_ahead: true }
+    expect settings.confirm(confirmation, now) fails Refusal(refused)
       and refused.message.contains(reason)
   }
 }
