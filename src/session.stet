@@ -17,6 +17,10 @@ import ./uptime { Now, Run }
 
 const default_history_size = 20
 
+// A trial's reply has to wait for the machine, if there's a program. That wait can't be in
+// `respond`, which holds the saved state.
+pub type Reply = ready(Text) | once_applied(StartedTrial)
+
 pub type Session {
   operator: Text,
   pub readonly events_seen: Int,
@@ -28,7 +32,6 @@ pub type Session {
   // The trial that her `confirm` means: the latest as of when she signed in, started one or asked
   // for `status`. A notice doesn't count, since it can cross with a line that she has already sent.
   known_trial: Int,
-  unanswered_trial: StartedTrial? = none,
   // How many of the lines that are still to be answered arrived before her latest trial's reply.
   pub readonly lines_sent_ahead: Size = 0,
   pub readonly has_quit: Bool = false,
@@ -69,10 +72,6 @@ pub fn Session.take_notices(edit self) -> Text {
   events.map(event => "* {event.line()}\n").join("")
 }
 
-// Returns the trial that her last line started, if its reply has to wait for the machine. That wait
-// can't be in `respond`, which holds the saved state.
-pub fn Session.take_unanswered_trial(edit self) -> StartedTrial? { @unanswered_trial.take() }
-
 // Her next `count` lines don't show that she can still reach the machine, so they can't confirm.
 pub fn Session.note_lines_sent_ahead(edit self, count: Size) { @lines_sent_ahead = count }
 
@@ -84,7 +83,7 @@ pub fn Session.prompt(self) -> Text {
   }
 }
 
-pub fn Session.respond(edit self, schema: Schema, run: Run, line: [u8]) -> Text {
+pub fn Session.respond(edit self, schema: Schema, run: Run, line: [u8]) -> Reply {
   // A review is of the settings that were read for this line, and it's the reply that she gets.
   claim if @reviewed is not none and @reviewed != old @reviewed and not (old @draft).is_empty() {
     any saved_state.Database<State>.state(_) returned read_state {
@@ -102,7 +101,7 @@ pub fn Session.respond(edit self, schema: Schema, run: Run, line: [u8]) -> Text 
 
   state = database.state()
   reply = @run_line(schema, run, state.value, run.now(), line) catch Refusal(refused) {
-    "error: {refused.message}\n"
+    :ready("error: {refused.message}\n")
   }
 
   if @lines_sent_ahead > 0 { @lines_sent_ahead -= 1 }
@@ -116,7 +115,7 @@ fn Session.run_line(
   state: State,
   now: Now,
   line: [u8],
-) -> Text {
+) -> Reply {
   // **Reviewing.** Once a draft has edits, nothing counts as a review of it but a reply that lists
   // all of its differences.
   claim if @reviewed is not none and @reviewed != old @reviewed and not (old @draft).is_empty() {
@@ -140,21 +139,23 @@ fn Session.run_line(
   @reviewed = if @draft.is_empty() or @reviewed == revision { revision } else { none }
 
   if help.parse_question(line) is some(question) {
-    return help.answer(question, @mode, schema, @shown(state.settings().live(now).tree.value))
+    shown = @shown(state.settings().live(now).tree.value)
+    return :ready(help.answer(question, @mode, schema, shown))
   }
 
   words = commands.split(line)
-  command = commands.find(words.first() else return "", @mode)
+  command = commands.find(words.first() else return :ready(""), @mode)
   operands = words[1..]
   if not command.accepts(operands.size) { fail wrong_usage(command) }
   @run_command(schema, run, state, now, command, operands)
 }
 
 // Whether `reply` lists all that the draft would change in the live settings, whatever the mode.
-spec fn Session.is_review(self, reply: Str, state: State, now: Now) -> Bool {
+spec fn Session.is_review(self, reply: Reply, state: State, now: Now) -> Bool {
   live = state.settings().live(now).tree.value
   @reviewed == state.settings().revision(now)
-    and tree.lists_differences(reply, live, @draft.applied_to(live))
+    and reply is :ready(text)
+    and tree.lists_differences(text, live, @draft.applied_to(live))
 }
 
 fn Session.run_command(
@@ -165,7 +166,7 @@ fn Session.run_command(
   now: Now,
   command: Command,
   operands: [Text],
-) -> Text {
+) -> Reply {
   claim if succeeds and command is :diff | :recall {
     @is_review(result, state, now)
   } else {
@@ -210,30 +211,30 @@ fn Session.run_command(
     :descend => @mode = :editing(schema.section_or_item(from_top))
     :up => @mode = :editing(schema.parent_of(@mode.place()))
     :exit => @mode = :viewing
-    :show => return @show(live, schema.place_of(from_top))
+    :show => return :ready(@show(live, schema.place_of(from_top)))
     :set => editing.set(edit @draft, schema, from_top)
     :delete => editing.delete(edit @draft, schema, live, from_top)
-    :diff => return @diff(live, revision)
+    :diff => return :ready(@diff(live, revision))
     :check_draft => {
       review.check_fit(schema, @draft.applied_to(live))
-      return "The draft has no problems.\n"
+      return :ready("The draft has no problems.\n")
     }
     :discard => @draft = Draft()
     :trial => return @start_trial(schema, run, operands)
-    :confirm => return trial_commands.confirm(run, @confirmation())
-    :revert => return trial_commands.revert(run, @operator)
-    :recall => return @recall(live, revision, state.reverted_draft(now))
+    :confirm => return :ready(trial_commands.confirm(run, @confirmation()))
+    :revert => return :ready(trial_commands.revert(run, @operator))
+    :recall => return :ready(@recall(live, revision, state.reverted_draft(now)))
     :status => {
       @known_trial = state.settings().latest_trial_number()
-      return trial_commands.status(state, now)
+      return :ready(trial_commands.status(state, now))
     }
-    :sync => return trial_commands.sync(state.settings(), now)
-    :help => return help.list_commands(@mode) + help.hint
-    :history => return list_history(operands)
-    :quit => return @quit(live)
+    :sync => return :ready(trial_commands.sync(state.settings(), now))
+    :help => return :ready(help.list_commands(@mode) + help.hint)
+    :history => return :ready(list_history(operands))
+    :quit => return :ready(@quit(live))
   }
 
-  ""
+  :ready("")
 }
 
 fn Session.shown(self, live: Tree) -> Tree {
@@ -251,14 +252,16 @@ fn Session.diff(edit self, live: Tree, revision: Revision) -> Text {
   if differences.is_empty() { "The draft changes nothing.\n" } else { differences }
 }
 
-fn Session.start_trial(edit self, schema: Schema, run: Run, operands: [Text]) -> Text {
+fn Session.start_trial(edit self, schema: Schema, run: Run, operands: [Text]) -> Reply {
   [length] = operands else fail wrong_usage(:trial)
   started = trial_commands.start(schema, run, @operator, @draft, @reviewed, length)
   @known_trial = started.number
   @draft = Draft()
-  if run.now().verdict is :not_needed { return started.usual_reply() }
-  @unanswered_trial = started
-  ""
+  if run.now().verdict is :not_needed {
+    :ready(started.usual_reply())
+  } else {
+    :once_applied(started)
+  }
 }
 
 fn Session.confirmation(self) -> Confirmation {

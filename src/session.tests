@@ -7,14 +7,19 @@ with Fs, Disk, FileInfo, FileControl = FakeDisk.new()
 
 const review_first = "error: the live settings changed under your draft, so review `diff` first\n"
 
-fn Session.ask(edit self, run: Run, line: Str) -> Text { @respond(example_schema(), run, line) }
+fn text_of(reply: Reply) -> Text {
+  :ready(text) = reply else panic("there's no program to wait for")
+  text
+}
+
+fn Session.ask(edit self, run: Run, line: Str) -> Text {
+  text_of(@respond(example_schema(), run, line))
+}
 
 // Answers as if the trial's time were up while a `confirm` that came in time is still being saved.
 fn Session.ask_past_deadline(edit self, run: Run, line: Str) -> Text {
   late = Now { ..run.now(), uptime: 1h }
-  @run_line(example_schema(), run, database.state().value, late, line) catch Refusal(refused) {
-    refused.message
-  }
+  text_of(@run_line(example_schema(), run, database.state().value, late, line))
 }
 
 // Ann has a hostname on trial, and Bo has begun a draft on top of that.

@@ -60,17 +60,22 @@ fn serve_operator(edit connection: listener.Connection, schema: Schema, run: Run
   while not session.has_quit {
     connection.send(session.take_notices() + session.prompt())
     line = wait_for_line(edit connection, edit session)
-    connection.send(session.respond(schema, run, line))
-    if session.take_unanswered_trial() is some(trial) {
-      connection.flush()  // The replies to her earlier lines needn't wait too.
-      reply = trial.wait_for_reply(run)
-      has_more_ahead = note_waiting_lines(edit connection, edit session)
-      connection.send(reply)
+    match session.respond(schema, run, line) {
+      :ready(reply) => {
+        connection.send(reply)
+        if has_more_ahead and session.lines_sent_ahead == 0 {
+          has_more_ahead = note_waiting_lines(edit connection, edit session)
+        }
+      }
+      :once_applied(trial) => {
+        connection.flush()  // The replies to her earlier lines needn't wait too.
+        reply = trial.wait_for_reply(run)
+        has_more_ahead = note_waiting_lines(edit connection, edit session)
+        connection.send(reply)
 
-      // If the reply were held back, lines that weren't counted could get ahead of it.
-      if Net.peek(connection.socket) is not :broken { connection.flush() }
-    } else if has_more_ahead and session.lines_sent_ahead == 0 {
-      has_more_ahead = note_waiting_lines(edit connection, edit session)
+        // If the reply were held back, lines that weren't counted could get ahead of it.
+        if Net.peek(connection.socket) is not :broken { connection.flush() }
+      }
     }
   }
 }
