@@ -9,6 +9,7 @@ import ./machine { Machine }
 import ./refusal { refusal, Refusal }
 import ./review
 import ./schema { Schema }
+import ./sent_ahead { SentAhead }
 import ./state { database, save_change, State }
 import ./tree { Place, Tree }
 import ./trial_commands { StartedTrial }
@@ -32,8 +33,7 @@ pub type Session {
   // The trial that her `confirm` means: the latest as of when she signed in, started one or asked
   // for `status`. A notice doesn't count, since it can cross with a line that she has already sent.
   known_trial: Int,
-  // How many of the lines that are still to be answered arrived before her latest trial's reply.
-  pub readonly lines_sent_ahead: Size = 0,
+  pub readonly sent_ahead: SentAhead = SentAhead.nothing(),
   pub readonly has_quit: Bool = false,
 }
   claim every method { @operator == old @operator }
@@ -45,9 +45,7 @@ pub type Session {
     @known_trial == old @known_trial
   }
 
-  claim every method except [respond, note_lines_sent_ahead] {
-    @lines_sent_ahead == old @lines_sent_ahead
-  }
+  claim every method except [respond, note_sent_ahead] { @sent_ahead == old @sent_ahead }
 
 // Returns the session and its first words. They say what became of the latest trial, since she may
 // be coming back after it cut her off.
@@ -72,8 +70,7 @@ pub fn Session.take_notices(edit self) -> Text {
   events.map(event => "* {event.line()}\n").join("")
 }
 
-// Her next `count` lines don't show that she can still reach the machine, so they can't confirm.
-pub fn Session.note_lines_sent_ahead(edit self, count: Size) { @lines_sent_ahead = count }
+pub fn Session.note_sent_ahead(edit self, lines: SentAhead) { @sent_ahead = lines }
 
 pub fn Session.prompt(self) -> Text {
   match @mode {
@@ -93,18 +90,16 @@ pub fn Session.respond(edit self, schema: Schema, run: Run, line: [u8]) -> Reply
 
   // **Sending ahead.** Each line comes off the count, whatever it is, but not until it has been
   // run.
-  claim before Session.run_line(running, _, _, _, _, _) {
-    running.lines_sent_ahead == old @lines_sent_ahead
-  }
+  claim before Session.run_line(running, _, _, _, _, _) { running.sent_ahead == old @sent_ahead }
 
-  claim @lines_sent_ahead == max(old @lines_sent_ahead - 1, 0)
+  claim @sent_ahead.line_count == max((old @sent_ahead).line_count - 1, 0)
 
   state = database.state()
   reply = @run_line(schema, run, state.value, run.now(), line) catch Refusal(refused) {
     :ready("error: {refused.message}\n")
   }
 
-  if @lines_sent_ahead > 0 { @lines_sent_ahead -= 1 }
+  @sent_ahead.drop_line()
   reply
 }
 
@@ -195,7 +190,7 @@ fn Session.run_command(
       :confirm(confirmation) => command is :confirm
         and confirmation.operator == old @operator
         and confirmation.trial == old @known_trial
-        and confirmation.was_sent_ahead == (old @lines_sent_ahead > 0)
+        and confirmation.was_sent_ahead == ((old @sent_ahead).line_count > 0)
       :revert(by) => command is :revert and by == old @operator
       :record_lapse | :record_report(_) => false
     }
@@ -265,7 +260,11 @@ fn Session.start_trial(edit self, schema: Schema, run: Run, operands: [Text]) ->
 }
 
 fn Session.confirmation(self) -> Confirmation {
-  Confirmation { operator: @operator, trial: @known_trial, was_sent_ahead: @lines_sent_ahead > 0 }
+  Confirmation {
+    operator: @operator,
+    trial: @known_trial,
+    was_sent_ahead: @sent_ahead.has_next_line(),
+  }
 }
 
 fn Session.recall(edit self, live: Tree, revision: Revision, take reverted: Draft?) -> Text {

@@ -4,12 +4,13 @@ import server/auth_throttle
 import server/config
 import server/listener
 import ./schema { Schema }
+import ./sent_ahead { SentAhead }
 import ./session as sessions { Session }
 import ./state { database }
+import ./trial_commands { StartedTrial }
 import ./uptime { Run }
 
 const max_line_size = 4_096
-const max_read_ahead = 8 << 20    // so that a flood behind a `trial` can't use up the memory
 const operator_idle_timeout = 1h  // Until she has signed in, the listener's minute applies.
 
 pub const options: listener.Options = listener.Options {
@@ -56,48 +57,36 @@ fn sign_in(edit connection: listener.Connection, tokens: config.Tokens) -> Text?
 fn serve_operator(edit connection: listener.Connection, schema: Schema, run: Run, operator: Str) {
   var (session, welcome) = sessions.begin(operator, run)
   connection.send(welcome)
-  var has_more_ahead = false
   while not session.has_quit {
     connection.send(session.take_notices() + session.prompt())
     line = wait_for_line(edit connection, edit session)
     match session.respond(schema, run, line) {
       :ready(reply) => {
         connection.send(reply)
-        if has_more_ahead and session.lines_sent_ahead == 0 {
-          has_more_ahead = note_waiting_lines(edit connection, edit session)
+        if session.sent_ahead.needs_recount() {
+          session.note_sent_ahead(SentAhead.count(edit connection))
         }
       }
-      :once_applied(trial) => {
-        connection.flush()  // The replies to her earlier lines needn't wait too.
-        reply = trial.wait_for_reply(run)
-        has_more_ahead = note_waiting_lines(edit connection, edit session)
-        connection.send(reply)
-
-        // If the reply were held back, lines that weren't counted could get ahead of it.
-        if Net.peek(connection.socket) is not :broken { connection.flush() }
-      }
+      :once_applied(trial) => answer_trial(edit connection, edit session, run, trial)
     }
   }
 }
 
-// Counts all the lines that have arrived as sent ahead, including those that the system still
-// holds. Returns true if some had to be left there, to be counted once these have been answered.
-fn note_waiting_lines(edit connection: listener.Connection, edit session: Session) -> Bool {
-  has_more = not buffer_all_input(edit connection)
-  whole_lines = connection.buffered().count(byte => byte == '\n')
-  session.note_lines_sent_ahead(if has_more { whole_lines + 1 } else { whole_lines })
-  has_more
-}
+// Waits for the machine. All that she has sent by the time of the reply was sent ahead.
+fn answer_trial(
+  edit connection: listener.Connection,
+  edit session: Session,
+  run: Run,
+  trial: StartedTrial,
+) {
+  connection.flush()  // The replies to her earlier lines needn't wait too.
+  reply = trial.wait_for_reply(run)
+  session.note_sent_ahead(SentAhead.count(edit connection))
+  connection.send(reply)
 
-// Returns false if there's too much, or the connection is broken. To read or write a broken one
-// would lose the lines that are buffered, and one of those may be a `revert`.
-fn buffer_all_input(edit connection: listener.Connection) -> Bool {
-  loop {
-    input = Net.peek(connection.socket)
-    if input is :quiet { return true }
-    if input is :broken or connection.buffered_size() >= max_read_ahead { return false }
-    connection.fill_buffer() catch :closed { return true }
-  }
+  // If the reply were held back, lines that weren't counted could get ahead of it. But flushing a
+  // broken connection would end it before its buffered lines are run.
+  if Net.peek(connection.socket) is not :broken { connection.flush() }
 }
 
 // Sends notices as they come, until the operator sends a line.
