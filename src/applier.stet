@@ -4,11 +4,11 @@ import tasks
 import ./machine { Job, Machine }
 import ./program { Outcome, Program }
 import ./state { database, save_change }
-import ./uptime { Now, Run }
+import ./uptime { Now, Lifetime }
 import ./waiting { wait_until }
 
 // Runs until it's canceled, and then leaves the machine with the confirmed settings.
-pub fn apply_live_settings(take program: Program, run: Run) {
+pub fn apply_live_settings(take program: Program, lifetime: Lifetime) {
   claim never uses save_change
 
   // It makes no run but one that's due.
@@ -17,32 +17,32 @@ pub fn apply_live_settings(take program: Program, run: Run) {
   }
 
   while not tasks.is_canceled() {
-    if next_job(run.now()) is some(job) {
-      carry_out(edit program, run, job)
+    if next_job(lifetime.now()) is some(job) {
+      carry_out(edit program, lifetime, job)
     } else {
-      tasks.limit_waits(Machine.time_to_retry(run.now()), () => {
-        wait_until(run, (settings, now) => Machine.next_job(settings, now) is not none)
+      tasks.limit_waits(Machine.time_to_retry(lifetime.now()), () => {
+        wait_until(lifetime, (settings, now) => Machine.next_job(settings, now) is not none)
       })
     }
   }
 
-  leave_confirmed_settings(program, run)
+  leave_confirmed_settings(program, lifetime)
 }
 
 // Makes the run that's due before the server exits, if one is, and waits for it.
-pub fn leave_confirmed_settings(take program: Program, run: Run) {
+pub fn leave_confirmed_settings(take program: Program, lifetime: Lifetime) {
   claim before carry_out(job: job) {
     last Machine.next_job returned due and identical(due, some(job))
   }
 
   // Once the server has stopped, no trial is live and no retry is due.
-  stopped = Now { run_id: "", uptime: 0s, verdict: :none_yet }
-  while next_job(stopped) is some(job) { carry_out(edit program, run, job) }
+  stopped = Now { lifetime_id: "", uptime: 0s, verdict: :none_yet }
+  while next_job(stopped) is some(job) { carry_out(edit program, lifetime, job) }
 }
 
 fn next_job(now: Now) -> Job? { Machine.next_job(database.state().settings(), now) }
 
-fn carry_out(edit program: Program, run: Run, job: Job) {
+fn carry_out(edit program: Program, lifetime: Lifetime, job: Job) {
   // The program gets the job's tree, and the job counts as accepted only if that run succeeded.
   claim before Program.run(settings: given) { identical(given, job.tree.value) }
   claim before Machine.begin_run(begun) { identical(begun, job) }
@@ -52,20 +52,24 @@ fn carry_out(edit program: Program, run: Run, job: Job) {
 
   Machine.begin_run(job)
   outcome = if job.is_trial {
-    run_trial(edit program, run, job)
+    run_trial(edit program, lifetime, job)
   } else {
     // A shutdown mustn't leave the machine half restored.
     tasks.uncanceled(forever, () => program.run(job.tree.value))
   }
 
-  Machine.end_run(job, outcome, run.now())
+  Machine.end_run(job, outcome, lifetime.now())
 }
 
 // The run is stopped when its trial ends, and counts for nothing after that.
-fn run_trial(edit program: Program, run: Run, job: Job) -> Outcome {
+fn run_trial(edit program: Program, lifetime: Lifetime, job: Job) -> Outcome {
   outcome = tasks.cancel_when(
     () => program.run(job.tree.value),
-    () => wait_until(run, (settings, now) => settings.revision(now) != job.revision),
+    () => wait_until(lifetime, (settings, now) => settings.revision(now) != job.revision),
   )
-  if database.state().settings().revision(run.now()) == job.revision { outcome } else { :stopped }
+  if database.state().settings().revision(lifetime.now()) == job.revision {
+    outcome
+  } else {
+    :stopped
+  }
 }

@@ -1,4 +1,4 @@
-// What the machine has been given in this run of the server, and what it has to be given next.
+// What the machine has been given since the server started, and what it has to be given next.
 // None of it is saved, since each start gives it the confirmed settings afresh, once there has been
 // a trial.
 import tasks
@@ -80,7 +80,7 @@ fn Progress.next_job(self, settings: Settings, now: Now) -> Job? {
   claim if result is some(job) {
     if job.is_trial {
       settings.trial is some(trial)
-        and trial.run_id == now.run_id
+        and trial.lifetime_id == now.lifetime_id
         and now.uptime < trial.ends
         and job.revision.version_number == trial.version.number
         and identical(job.tree, trial.version.tree)

@@ -23,7 +23,7 @@ import ./session { Session }
 import ./state { database, save_change, store_options }
 import ./talk
 import ./trial_commands
-import ./uptime { Run }
+import ./uptime { Lifetime }
 import ./watchdog
 
 data Options is cli.Cli {
@@ -104,34 +104,36 @@ fn load_schema(file: Path) -> Schema {
 }
 
 fn serve(address: net.Address, schema: Schema, tokens: config.Tokens, program: Program?) {
-  run = Run.begin()
+  lifetime = Lifetime.begin()
   has_listened = listener.serve(
     address.host,
     address.port,
     talk.options,
     port => Console.line("listening on {address.line_with_port(port)}"),
-    connection => talk.handle_connection(edit connection, schema, run, tokens),
+    connection => talk.handle_connection(edit connection, schema, lifetime, tokens),
     talk.send_goodbye,
-    background: () => work_in_background(run, program),
+    background: () => work_in_background(lifetime, program),
   )
-  if not has_listened { give_up(run, program) }
+  if not has_listened { give_up(lifetime, program) }
 }
 
 // The machine may still have a trial, which could be the very reason that the server can't listen.
-fn give_up(run: Run, program: Program?) {
-  if program is some(given) { applier.leave_confirmed_settings(given, run) }
-  record_last_report(run)
+fn give_up(lifetime: Lifetime, program: Program?) {
+  if program is some(given) { applier.leave_confirmed_settings(given, lifetime) }
+  record_last_report(lifetime)
   tasks.quit(1)
 }
 
-fn work_in_background(run: Run, program: Program?) {
+fn work_in_background(lifetime: Lifetime, program: Program?) {
   _ = tasks.all(
-    () => watchdog.keep_records(run),
-    () => if program is some(given) { applier.apply_live_settings(given, run) },
+    () => watchdog.keep_records(lifetime),
+    () => if program is some(given) { applier.apply_live_settings(given, lifetime) },
   )
 
-  record_last_report(run)
+  record_last_report(lifetime)
 }
 
 // The last run may have left a report, and the watchdog isn't running.
-fn record_last_report(run: Run) { _ = tasks.uncanceled(5s, () => watchdog.record_reports(run)) }
+fn record_last_report(lifetime: Lifetime) {
+  _ = tasks.uncanceled(5s, () => watchdog.record_reports(lifetime))
+}

@@ -14,7 +14,7 @@ import ./state { database, save_change, State }
 import ./tree { Place, Tree }
 import ./trial_commands { StartedTrial }
 import ./trials { Confirmation, Revision }
-import ./uptime { Now, Run }
+import ./uptime { Now, Lifetime }
 
 const default_history_size = 20
 
@@ -49,8 +49,8 @@ pub type Session {
 
 // Returns the session and its first words. They say what became of the latest trial, since she may
 // be coming back after it cut her off.
-pub fn begin(operator: Str, run: Run) -> (Session, Text) {
-  (state, now) = (database.state(), run.now())
+pub fn begin(operator: Str, lifetime: Lifetime) -> (Session, Text) {
+  (state, now) = (database.state(), lifetime.now())
   welcome = "Signed in as {operator}. Type `help` for the commands.\n"
   session = Session {
     operator,
@@ -80,11 +80,11 @@ pub fn Session.prompt(self) -> Text {
   }
 }
 
-pub fn Session.respond(edit self, schema: Schema, run: Run, line: [u8]) -> Reply {
+pub fn Session.respond(edit self, schema: Schema, lifetime: Lifetime, line: [u8]) -> Reply {
   // A review is of the settings that were read for this line, and it's the reply that she gets.
   claim if @reviewed is not none and @reviewed != old @reviewed and not (old @draft).is_empty() {
     any saved_state.Database<State>.state(_) returned read_state {
-      any Run.now(_) returned now { @is_review(result, read_state.value, now) }
+      any Lifetime.now(_) returned now { @is_review(result, read_state.value, now) }
     }
   }
 
@@ -95,7 +95,7 @@ pub fn Session.respond(edit self, schema: Schema, run: Run, line: [u8]) -> Reply
   claim @sent_ahead.line_count == max((old @sent_ahead).line_count - 1, 0)
 
   state = database.state()
-  reply = @run_line(schema, run, state.value, run.now(), line) catch Refusal(refused) {
+  reply = @run_line(schema, lifetime, state.value, lifetime.now(), line) catch Refusal(refused) {
     :ready("error: {refused.message}\n")
   }
 
@@ -106,7 +106,7 @@ pub fn Session.respond(edit self, schema: Schema, run: Run, line: [u8]) -> Reply
 fn Session.run_line(
   edit self,
   schema: Schema,
-  run: Run,
+  lifetime: Lifetime,
   state: State,
   now: Now,
   line: [u8],
@@ -142,7 +142,7 @@ fn Session.run_line(
   command = commands.find(words.first() else return :ready(""), @mode)
   operands = words[1..]
   if not command.accepts(operands.size) { fail wrong_usage(command) }
-  @run_command(schema, run, state, now, command, operands)
+  @run_command(schema, lifetime, state, now, command, operands)
 }
 
 // Whether `reply` lists all that the draft would change in the live settings, whatever the mode.
@@ -156,7 +156,7 @@ spec fn Session.is_review(self, reply: Reply, state: State, now: Now) -> Bool {
 fn Session.run_command(
   edit self,
   schema: Schema,
-  run: Run,
+  lifetime: Lifetime,
   state: State,
   now: Now,
   command: Command,
@@ -215,9 +215,9 @@ fn Session.run_command(
       return :ready("The draft has no problems.\n")
     }
     :discard => @draft = Draft()
-    :trial => return @start_trial(schema, run, operands)
-    :confirm => return :ready(trial_commands.confirm(run, @confirmation()))
-    :revert => return :ready(trial_commands.revert(run, @operator))
+    :trial => return @start_trial(schema, lifetime, operands)
+    :confirm => return :ready(trial_commands.confirm(lifetime, @confirmation()))
+    :revert => return :ready(trial_commands.revert(lifetime, @operator))
     :recall => return :ready(@recall(live, revision, state.reverted_draft(now)))
     :status => {
       @known_trial = state.settings().latest_trial_number()
@@ -247,12 +247,12 @@ fn Session.diff(edit self, live: Tree, revision: Revision) -> Text {
   if differences.is_empty() { "The draft changes nothing.\n" } else { differences }
 }
 
-fn Session.start_trial(edit self, schema: Schema, run: Run, operands: [Text]) -> Reply {
+fn Session.start_trial(edit self, schema: Schema, lifetime: Lifetime, operands: [Text]) -> Reply {
   [length] = operands else fail wrong_usage(:trial)
-  started = trial_commands.start(schema, run, @operator, @draft, @reviewed, length)
+  started = trial_commands.start(schema, lifetime, @operator, @draft, @reviewed, length)
   @known_trial = started.number
   @draft = Draft()
-  if run.now().verdict is :not_needed {
+  if lifetime.now().verdict is :not_needed {
     :ready(started.usual_reply())
   } else {
     :once_applied(started)

@@ -12,19 +12,19 @@ fn text_of(reply: Reply) -> Text {
   text
 }
 
-fn Session.ask(edit self, run: Run, line: Str) -> Text {
-  text_of(@respond(example_schema(), run, line))
+fn Session.ask(edit self, lifetime: Lifetime, line: Str) -> Text {
+  text_of(@respond(example_schema(), lifetime, line))
 }
 
 // Answers as if the trial's time were up while a `confirm` that came in time is still being saved.
-fn Session.ask_past_deadline(edit self, run: Run, line: Str) -> Text {
-  late = Now { ..run.now(), uptime: 1h }
-  text_of(@run_line(example_schema(), run, database.state().value, late, line))
+fn Session.ask_past_deadline(edit self, lifetime: Lifetime, line: Str) -> Text {
+  late = Now { ..lifetime.now(), uptime: 1h }
+  text_of(@run_line(example_schema(), lifetime, database.state().value, late, line))
 }
 
 // Ann has a hostname on trial, and Bo has begun a draft on top of that.
-fn begin_trial_and_draft(run: Run) -> (Session, Session) {
-  var (ann, _) = begin("ann", run)
+fn begin_trial_and_draft(lifetime: Lifetime) -> (Session, Session) {
+  var (ann, _) = begin("ann", lifetime)
   for line in [
     "configure",
     "set system ssh port 22",
@@ -32,27 +32,28 @@ fn begin_trial_and_draft(run: Run) -> (Session, Session) {
     "confirm",
     "set system hostname gate",
   ] {
-    _ = ann.ask(run, line)
+    _ = ann.ask(lifetime, line)
   }
 
-  expect ann.ask(run, "trial 1m").starts_with("Trial 2 is live.")
-  var (bo, _) = begin("bo", run)
-  for line in ["configure", "set interface eth0"] { expect bo.ask(run, line) == "" }
+  expect ann.ask(lifetime, "trial 1m").starts_with("Trial 2 is live.")
+  var (bo, _) = begin("bo", lifetime)
+  for line in ["configure", "set interface eth0"] { expect bo.ask(lifetime, line) == "" }
   (ann, bo)
 }
 
 test "a draft needs a fresh review if she saw the older settings while a confirm was being saved" {
   with saved_state.Store = database.open_in("data") {
-    run = Run.begin()
-    var (ann, bo) = begin_trial_and_draft(run)
+    lifetime = Lifetime.begin()
+    var (ann, bo) = begin_trial_and_draft(lifetime)
 
     // He deletes what looks like just the SSH port, and it would now take her hostname.
-    expect bo.ask_past_deadline(run, "show system") == "system ssh port 22\n"
-    expect bo.ask_past_deadline(run, "delete system") == ""
-    expect ann.ask(run, "confirm") == "Trial 2 is confirmed.\n"
+    expect bo.ask_past_deadline(lifetime, "show system") == "system ssh port 22\n"
+    expect bo.ask_past_deadline(lifetime, "delete system") == ""
+    expect ann.ask(lifetime, "confirm") == "Trial 2 is confirmed.\n"
 
-    expect bo.ask(run, "trial 1m") == review_first
-    expect bo.ask(run, "diff") == "+ interface eth0\n- system hostname gate\n- system ssh port 22\n"
-    expect bo.ask(run, "trial 1m").starts_with("Trial 3 is live.")
+    expect bo.ask(lifetime, "trial 1m") == review_first
+    expect bo.ask(lifetime, "diff")
+      == "+ interface eth0\n- system hostname gate\n- system ssh port 22\n"
+    expect bo.ask(lifetime, "trial 1m").starts_with("Trial 3 is live.")
   }
 }

@@ -10,7 +10,7 @@ import ./review
 import ./schema { Schema }
 import ./tree { Place, Tree }
 import ./trials { Confirmation, Revision, Settings, Trial }
-import ./uptime { Now, Run }
+import ./uptime { Now, Lifetime }
 
 const max_events = 100_000  // Older ones are dropped.
 
@@ -103,7 +103,7 @@ pub type Request =
 fn Request.may_use_reserve(self) -> Bool { self is :revert(_) | :record_lapse | :record_report(_) }
 
 // Every change is saved through here. Returns the latest trial's number, once that's on disk.
-pub fn save_change(run: Run, request: Request) -> Int {
+pub fn save_change(lifetime: Lifetime, request: Request) -> Int {
   // Nothing goes around `apply` to add an event or to change the settings.
   claim never uses State.record except [State.apply]
   claim never uses State.set_settings except [State.apply]
@@ -112,14 +112,16 @@ pub fn save_change(run: Run, request: Request) -> Int {
   verdict = Machine.verdict()
   database.change(rules.no_caller(), (state, tx) => {
     // The time is read inside the change, so that waiting for a turn can't make a late one count.
-    claim before State.apply(now: now) { last Run.now_with returned read_now and read_now == now }
+    claim before State.apply(now: now) {
+      last Lifetime.now_with returned read_now and read_now == now
+    }
 
     // What's applied is what was asked for, once.
     claim before State.apply(request: applied) { identical(applied, request) }
     claim State.apply.calls.size == 1
 
     if request.may_use_reserve() { tx.allow_when_full() }
-    state.apply(request, run.now_with(verdict), tx.now)
+    state.apply(request, lifetime.now_with(verdict), tx.now)
     state.settings().latest_trial_number()
   })
 }
@@ -271,7 +273,7 @@ pub fn State.latest_events(self, count: Size) -> List<Event> { @events_after(@ev
 // These say again what src/trials.stet works out, so that a slip there can't hide in both.
 
 spec fn is_running(trial: Trial, now: Now) -> Bool {
-  trial.run_id == now.run_id and now.uptime < trial.ends and not is_rejected(trial, now)
+  trial.lifetime_id == now.lifetime_id and now.uptime < trial.ends and not is_rejected(trial, now)
 }
 
 spec fn is_rejected(trial: Trial, now: Now) -> Bool {
@@ -281,7 +283,7 @@ spec fn is_rejected(trial: Trial, now: Now) -> Bool {
 spec fn is_trial_of(trial: Trial, proposal: Proposal, confirmed: Tree, now: Now) -> Bool {
   tried = trial.version.tree.value
   trial.owner == proposal.operator
-    and trial.run_id == now.run_id
+    and trial.lifetime_id == now.lifetime_id
     and trial.ends == now.uptime + proposal.length
     and review.has_declared_targets(proposal.schema, tried)
     and every place: Place { tried.get(place) == proposal.draft.entry(confirmed, place) }
@@ -293,9 +295,10 @@ spec fn is_true_ending(event: Event, trial: Trial, request: Request, now: Now) -
       request is :confirm(confirmation) and confirmation.operator == by and is_running(trial, now)
     :reverted(:requested(by)) =>
       request is :revert(operator) and operator == by and is_running(trial, now)
-    :reverted(:expired) =>
-      trial.run_id == now.run_id and now.uptime >= trial.ends and not is_rejected(trial, now)
-    :reverted(:restarted) => trial.run_id != now.run_id
+    :reverted(:expired) => trial.lifetime_id == now.lifetime_id
+      and now.uptime >= trial.ends
+      and not is_rejected(trial, now)
+    :reverted(:restarted) => trial.lifetime_id != now.lifetime_id
     :reverted(:rejected(why)) => now.verdict == :rejected(trial.version.number, why)
     :started(_, _) | :restoring(_) => false
   }

@@ -4,7 +4,7 @@ import ./refusal { Refusal }
 const epoch = Moment.epoch()
 const by_ann = Confirmation { operator: "ann", trial: 1, was_sent_ahead: false }
 
-fn at(uptime: Duration) -> Now { Now { run_id: "first", uptime, verdict: :not_needed } }
+fn at(uptime: Duration) -> Now { Now { lifetime_id: "first", uptime, verdict: :not_needed } }
 
 fn start_at(edit state: State, uptime: Duration) -> Int {
   (schema, draft) = (example_schema(), draft_with(["interface eth0"]))

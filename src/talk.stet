@@ -8,7 +8,7 @@ import ./sent_ahead { SentAhead }
 import ./session as sessions { Session }
 import ./state { database }
 import ./trial_commands { StartedTrial }
-import ./uptime { Run }
+import ./uptime { Lifetime }
 
 const max_line_size = 4_096
 const operator_idle_timeout = 1h  // Until she has signed in, the listener's minute applies.
@@ -21,7 +21,7 @@ pub const options: listener.Options = listener.Options {
 pub fn handle_connection(
   edit connection: listener.Connection,
   schema: Schema,
-  run: Run,
+  lifetime: Lifetime,
   tokens: config.Tokens,
 ) {
   // **Signing in.** No command is run on a connection until it has given a valid token.
@@ -31,7 +31,7 @@ pub fn handle_connection(
 
   operator = sign_in(edit connection, tokens) else return
   connection.idle_timeout = operator_idle_timeout
-  serve_operator(edit connection, schema, run, operator)
+  serve_operator(edit connection, schema, lifetime, operator)
 }
 
 // Returns the operator's name. There's one try, since a client that sends anything else may be
@@ -54,20 +54,25 @@ fn sign_in(edit connection: listener.Connection, tokens: config.Tokens) -> Text?
   none
 }
 
-fn serve_operator(edit connection: listener.Connection, schema: Schema, run: Run, operator: Str) {
-  var (session, welcome) = sessions.begin(operator, run)
+fn serve_operator(
+  edit connection: listener.Connection,
+  schema: Schema,
+  lifetime: Lifetime,
+  operator: Str,
+) {
+  var (session, welcome) = sessions.begin(operator, lifetime)
   connection.send(welcome)
   while not session.has_quit {
     connection.send(session.take_notices() + session.prompt())
     line = wait_for_line(edit connection, edit session)
-    match session.respond(schema, run, line) {
+    match session.respond(schema, lifetime, line) {
       :ready(reply) => {
         connection.send(reply)
         if session.sent_ahead.needs_recount() {
           session.note_sent_ahead(SentAhead.count(edit connection))
         }
       }
-      :once_applied(trial) => answer_trial(edit connection, edit session, run, trial)
+      :once_applied(trial) => answer_trial(edit connection, edit session, lifetime, trial)
     }
   }
 }
@@ -76,11 +81,11 @@ fn serve_operator(edit connection: listener.Connection, schema: Schema, run: Run
 fn answer_trial(
   edit connection: listener.Connection,
   edit session: Session,
-  run: Run,
+  lifetime: Lifetime,
   trial: StartedTrial,
 ) {
   connection.flush()  // The replies to her earlier lines needn't wait too.
-  reply = trial.wait_for_reply(run)
+  reply = trial.wait_for_reply(lifetime)
   session.note_sent_ahead(SentAhead.count(edit connection))
   connection.send(reply)
 

@@ -9,7 +9,7 @@ import ./schema { Schema }
 import ./state { database, save_change, Proposal, Request, State }
 import ./tree
 import ./trials { Confirmation, Revision, Settings, Trial }
-import ./uptime { Now, Run }
+import ./uptime { Now, Lifetime }
 import ./waiting { wait_until }
 import ./watchdog
 
@@ -17,7 +17,7 @@ pub data StartedTrial { number: Int, length: Duration }
 
 pub fn start(
   schema: Schema,
-  run: Run,
+  lifetime: Lifetime,
   operator: Str,
   draft: Draft,
   reviewed: Revision?,
@@ -25,7 +25,7 @@ pub fn start(
 ) -> StartedTrial {
   length = time.parse_duration(length_word) else fail bad_length()
   if length <= 0s { fail bad_length() }
-  number = save(run, :start(Proposal { schema, draft, reviewed, operator, length }))
+  number = save(lifetime, :start(Proposal { schema, draft, reviewed, operator, length }))
   StartedTrial { number, length }
 }
 
@@ -35,12 +35,12 @@ pub fn StartedTrial.usual_reply(self) -> Text {
 }
 
 // Waits until the machine has accepted the trial or the trial is over, and returns the reply.
-pub fn StartedTrial.wait_for_reply(self, run: Run) -> Text {
+pub fn StartedTrial.wait_for_reply(self, lifetime: Lifetime) -> Text {
   tasks.cancel_when(
-    () => wait_until(run, (settings, now) => @is_settled(settings, now)),
+    () => wait_until(lifetime, (settings, now) => @is_settled(settings, now)),
     () => { _ = Signal.wait_for_term() },
   )
-  if not @is_settled(database.state().settings(), run.now()) {
+  if not @is_settled(database.state().settings(), lifetime.now()) {
     return "error: the server was told to stop before trial {@number} was applied\n"
   }
 
@@ -49,7 +49,7 @@ pub fn StartedTrial.wait_for_reply(self, run: Run) -> Text {
 
   // The history has the trial's end before she hears of it, unless no write works. Then the
   // watchdog logs that, and keeps trying.
-  watchdog.record_lapse(run) catch _ {}
+  watchdog.record_lapse(lifetime) catch _ {}
   if verdict is :rejected(trial, why) and trial == @number {
     return "error: trial {@number} couldn't be applied: {why}\n"
   }
@@ -65,13 +65,13 @@ fn bad_length() -> Refusal {
   refusal("a trial needs a length of time, such as 90s, 5m or 1h30m")
 }
 
-pub fn confirm(run: Run, confirmation: Confirmation) -> Text {
-  number = save(run, :confirm(confirmation))
+pub fn confirm(lifetime: Lifetime, confirmation: Confirmation) -> Text {
+  number = save(lifetime, :confirm(confirmation))
   "Trial {number} is confirmed.\n"
 }
 
-pub fn revert(run: Run, operator: Str) -> Text {
-  number = save(run, :revert(operator))
+pub fn revert(lifetime: Lifetime, operator: Str) -> Text {
+  number = save(lifetime, :revert(operator))
   "Trial {number} is reverted.\n"
 }
 
@@ -96,8 +96,8 @@ pub fn sync(settings: Settings, now: Now) -> Text {
   "The settings will be applied again.\n"
 }
 
-fn save(run: Run, request: Request) -> Int {
-  save_change(run, request) catch error.Error(failure) {
+fn save(lifetime: Lifetime, request: Request) -> Int {
+  save_change(lifetime, request) catch error.Error(failure) {
     Log.line("can't save a change: {failure}")
     if failure.had_no_effect() {
       fail refusal("that couldn't be saved, so nothing has changed")

@@ -18,11 +18,13 @@ pub data Version { number: Int, tree: Frozen<Tree> }
 // when a trial is reverted. It does if a `confirm` is still being saved at the deadline.
 pub data Revision { trial_count: Int, version_number: Int }
 
-pub data Trial { version: Version, owner: Text, run_id: Text, ends: Duration }
+pub data Trial { version: Version, owner: Text, lifetime_id: Text, ends: Duration }
+
+pub Trial is store.Row { lifetime_id as "run_id" }
 
 // Returns why the trial is over, if it is.
 pub fn Trial.lapse(self, now: Now) -> Reason? {
-  if now.run_id != @run_id { return :restarted }
+  if now.lifetime_id != @lifetime_id { return :restarted }
   if now.verdict is :rejected(trial, why) and trial == @version.number { return :rejected(why) }
   if now.uptime >= @ends { :expired } else { none }
 }
@@ -89,7 +91,9 @@ pub fn Settings.start(
   claim if succeeds {
     every later: Now {
       is_rejected = later.verdict is :rejected(number, _) and number == result
-      if later.run_id == now.run_id and later.uptime < now.uptime + length and not is_rejected {
+      if later.lifetime_id == now.lifetime_id
+          and later.uptime < now.uptime + length
+          and not is_rejected {
         every place: Place {
           @live(later).tree.get(place) == draft.entry((old @confirmed).tree.value, place)
         }
@@ -109,7 +113,7 @@ pub fn Settings.start(
 
   @trial_count += 1
   version = Version { number: @trial_count, tree: Frozen.of(proposed) }
-  @trial = Trial { version, owner, run_id: now.run_id, ends: now.uptime + length }
+  @trial = Trial { version, owner, lifetime_id: now.lifetime_id, ends: now.uptime + length }
   @trial_count
 }
 
@@ -121,7 +125,7 @@ pub fn Settings.confirm(edit self, confirmation: Confirmation, now: Now) -> Int 
     == (old @trial is some(trial)
       and trial.version.number == confirmation.trial
       and trial.owner == confirmation.operator
-      and trial.run_id == now.run_id
+      and trial.lifetime_id == now.lifetime_id
       and now.uptime < trial.ends
       and (now.verdict is :not_needed or now.verdict == :accepted(confirmation.trial))
       and not confirmation.was_sent_ahead)

@@ -1,8 +1,8 @@
 import ./examples { draft_with, example_schema, place_of, tree_with }
 import ./refusal { Refusal }
 
-fn at(uptime: Duration, run_id: Str = "first") -> Now {
-  Now { run_id, uptime, verdict: :not_needed }
+fn at(uptime: Duration, lifetime_id: Str = "first") -> Now {
+  Now { lifetime_id, uptime, verdict: :not_needed }
 }
 
 fn confirm_by(operator: Str, trial: Int) -> Confirmation {
@@ -27,7 +27,7 @@ fn on_trial() -> Settings {
   settings
 }
 
-test "a trial is live until its deadline, and only in the run that began it" {
+test "a trial is live until its deadline, and only in the lifetime that began it" {
   settings = on_trial()
   expect settings.live(at(160s - 1us)).tree.size == 3
   expect settings.live(each(at(160s), at(24h * 9999), at(101s, "second"))).tree.value

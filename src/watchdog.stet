@@ -5,46 +5,46 @@ import tasks
 import ./machine { Machine }
 import ./state { database, save_change }
 import ./trials { Settings }
-import ./uptime { Now, Run }
+import ./uptime { Now, Lifetime }
 import ./waiting { wait_until }
 
 const retry_delay = 5s
 
-pub fn keep_records(run: Run) {
+pub fn keep_records(lifetime: Lifetime) {
   claim before save_change(_, request) { request is :record_lapse | :record_report(_) }
   claim never uses network
 
   while not tasks.is_canceled() {
     wait_until(
-      run,
+      lifetime,
       (settings, now) => has_lapsed(settings, now) or Machine.next_report() is not none,
     )
-    if not tasks.is_canceled() and not catch_up(run) { _ = tasks.sleep(retry_delay) }
+    if not tasks.is_canceled() and not catch_up(lifetime) { _ = tasks.sleep(retry_delay) }
   }
 }
 
 fn has_lapsed(settings: Settings, now: Now) -> Bool { settings.trial?.lapse(now) is not none }
 
 // Returns false if a record couldn't be saved.
-fn catch_up(run: Run) -> Bool {
-  if has_lapsed(database.state().settings(), run.now()) {
-    record_lapse(run) catch e {
+fn catch_up(lifetime: Lifetime) -> Bool {
+  if has_lapsed(database.state().settings(), lifetime.now()) {
+    record_lapse(lifetime) catch e {
       Log.line("can't record the end of a trial yet: {e}")
       return false
     }
   }
 
-  record_reports(run)
+  record_reports(lifetime)
 }
 
 // Returns false if one couldn't be saved.
-pub fn record_reports(run: Run) -> Bool {
+pub fn record_reports(lifetime: Lifetime) -> Bool {
   claim before save_change(_, request) { request is :record_report(_) }
   claim never uses network
 
   while Machine.next_report() is some(report) {
     // A save that a shutdown canceled might go through, and then be made again.
-    _ = as_cleanup(() => save_change(run, :record_report(report))) catch e {
+    _ = as_cleanup(() => save_change(lifetime, :record_report(report))) catch e {
       Log.line("can't record how restoring went yet: {e}")
       return false
     }
@@ -55,8 +55,8 @@ pub fn record_reports(run: Run) -> Bool {
   true
 }
 
-pub fn record_lapse(run: Run) {
+pub fn record_lapse(lifetime: Lifetime) {
   claim before save_change(_, request) { request is :record_lapse }
 
-  _ = save_change(run, :record_lapse)
+  _ = save_change(lifetime, :record_lapse)
 }
