@@ -7,7 +7,7 @@ import ./editing
 import ./help
 import ./machine { Machine }
 import ./refusal { refusal, Refusal }
-import ./review
+import ./schema_check
 import ./schema { Schema }
 import ./sent_ahead { SentAhead }
 import ./state { database, save_change, State }
@@ -211,7 +211,7 @@ fn Session.run_command(
     :delete => editing.delete(edit @draft, schema, live, from_top)
     :diff => return :ready(@diff(live, revision))
     :check_draft => {
-      review.check_fit(schema, @draft.applied_to(live))
+      schema_check.check_fit(schema, @draft.applied_to(live))
       return :ready("The draft has no problems.\n")
     }
     :discard => @draft = Draft()

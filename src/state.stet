@@ -6,7 +6,7 @@ import ./draft { Draft }
 import ./history { Event, Reason, RestoreReport }
 import ./machine { Machine }
 import ./refusal { refusal }
-import ./review
+import ./schema_check
 import ./schema { Schema }
 import ./tree { Place, Tree }
 import ./trials { Confirmation, Revision, Settings, Trial }
@@ -285,7 +285,7 @@ spec fn is_trial_of(trial: Trial, proposal: Proposal, confirmed: Tree, now: Now)
   trial.owner == proposal.operator
     and trial.lifetime_id == now.lifetime_id
     and trial.ends == now.uptime + proposal.length
-    and review.has_declared_targets(proposal.schema, tried)
+    and schema_check.has_declared_targets(proposal.schema, tried)
     and every place: Place { tried.get(place) == proposal.draft.entry(confirmed, place) }
 }
 

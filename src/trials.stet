@@ -6,7 +6,7 @@ import server/store
 import ./draft { Draft }
 import ./history { Reason }
 import ./refusal { refusal }
-import ./review
+import ./schema_check
 import ./schema { Schema }
 import ./tree { Place, Tree }
 import ./uptime { Now }
@@ -83,7 +83,7 @@ pub fn Settings.start(
   claim if fails { identical(self, old self) }
   claim if succeeds { old @trial is none and @trial?.owner == owner }
   claim if succeeds {
-    @trial is some(trial) and review.has_declared_targets(schema, trial.version.tree.value)
+    @trial is some(trial) and schema_check.has_declared_targets(schema, trial.version.tree.value)
   }
 
   // **Restoring.** The draft is live until its time is up, the machine rejects it or the server
@@ -109,7 +109,7 @@ pub fn Settings.start(
 
   proposed = draft.applied_to(@confirmed.tree.value)
   if proposed == @confirmed.tree.value { fail refusal("the draft changes nothing") }
-  review.check_fit(schema, proposed)
+  schema_check.check_fit(schema, proposed)
 
   @trial_count += 1
   version = Version { number: @trial_count, tree: Frozen.of(proposed) }

@@ -1,4 +1,4 @@
-// Finds what stops a tree from going live.
+// Checks a tree against the schema, to find what stops it from going live.
 import ./refusal { refusal }
 import ./schema { Node, Schema }
 import ./tree { has_every_target, max_entries, Entry, Place, Tree }
