@@ -36,7 +36,7 @@ pub fn leave_confirmed_settings(take program: Program, lifetime: Lifetime) {
   }
 
   // Once the server has stopped, no trial is live and no retry is due.
-  stopped = Now { lifetime_id: "", uptime: 0s, verdict: :none_yet }
+  stopped = Now { lifetime_id: "", uptime: 0s, has_program: true, verdict: :none_yet }
   while next_job(stopped) is some(job) { carry_out(edit program, lifetime, job) }
 }
 

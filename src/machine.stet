@@ -6,9 +6,10 @@ import ./history { RestoreReport }
 import ./program { Outcome }
 import ./tree { Tree }
 import ./trials { Revision, Settings }
-import ./uptime { Now, Verdict }
+import ./uptime { Now }
 
 pub shared port Machine = Progress {
+  has_program,
   verdict,
   next_job,
   time_to_retry,
@@ -30,10 +31,17 @@ const retry_delay = 5s
 // What one run of the program is to apply.
 pub data Job { revision: Revision, tree: Frozen<Tree>, is_trial: Bool }
 
+// What the machine made of the latest trial that it has answered for. It isn't saved, so a trial
+// that it rejects is over even if no write works.
+pub type Verdict = none_yet | accepted(trial: Int) | rejected(trial: Int, why: Text)
+
+pub fn Verdict.accepts(self, trial: Int) -> Bool { self == :accepted(trial) }
+
 data Failure { why: Text, retry_at: Duration }
 
 pub type Progress {
-  latest_verdict: Verdict,
+  has_apply_flag: Bool,
+  latest_verdict: Verdict = :none_yet,
   // The latest run's, unless a `sync` has come since that began. A revert makes a new revision, and
   // a confirm doesn't.
   given: Revision? = none,
@@ -41,16 +49,14 @@ pub type Progress {
   failure: Failure? = none,                 // The latest failure to restore, until a run succeeds.
   reports: Deque<RestoreReport> = Deque(),  // The history doesn't have these yet.
 }
-  claim every method {
-    @latest_verdict is not :not_needed or old @latest_verdict is :not_needed
-  }
+  claim every method { @has_apply_flag == old @has_apply_flag }
   claim every method except [end_run] { @latest_verdict == old @latest_verdict }
   claim every method except [begin_run, forget_given] { @given == old @given }
   claim every method except [begin_run, end_run] { @has_accepted == old @has_accepted }
 
-pub fn Progress.new(has_program: Bool) -> Progress {
-  Progress { latest_verdict: if has_program { :none_yet } else { :not_needed } }
-}
+pub fn Progress.new(has_program: Bool) -> Progress { Progress { has_apply_flag: has_program } }
+
+fn Progress.has_program(self) -> Bool { @has_apply_flag }
 
 fn Progress.verdict(self) -> Verdict { @latest_verdict }
 
@@ -168,10 +174,10 @@ fn Progress.drop_report(edit self) { _ = @reports.pop_front() }
 fn Progress.warning(self, live: Revision) -> Text {
   // It's never silent about settings that the machine hasn't accepted.
   claim if result.is_empty() {
-    @latest_verdict is :not_needed or live.trial_count == 0 or (@given == live and @has_accepted)
+    not @has_apply_flag or live.trial_count == 0 or (@given == live and @has_accepted)
   }
 
-  if @latest_verdict is :not_needed or live.trial_count == 0 { return "" }
+  if not @has_apply_flag or live.trial_count == 0 { return "" }
   if @failure is some(failure) {
     return "The machine may not have the live settings: {failure.why}\n"
   }

@@ -252,11 +252,7 @@ fn Session.start_trial(edit self, schema: Schema, lifetime: Lifetime, operands: 
   started = trial_commands.start(schema, lifetime, @operator, @draft, @reviewed, length)
   @known_trial = started.number
   @draft = Draft()
-  if lifetime.now().verdict is :not_needed {
-    :ready(started.usual_reply())
-  } else {
-    :once_applied(started)
-  }
+  if Machine.has_program() { :once_applied(started) } else { :ready(started.usual_reply()) }
 }
 
 fn Session.confirmation(self) -> Confirmation {

@@ -109,7 +109,7 @@ pub fn save_change(lifetime: Lifetime, request: Request) -> Int {
   claim never uses State.set_settings except [State.apply]
 
   // A trial's verdict is final, so one that comes during the wait for a turn can't undo this one.
-  verdict = Machine.verdict()
+  (has_program, verdict) = (Machine.has_program(), Machine.verdict())
   database.change(rules.no_caller(), (state, tx) => {
     // The time is read inside the change, so that waiting for a turn can't make a late one count.
     claim before State.apply(now: now) {
@@ -121,7 +121,7 @@ pub fn save_change(lifetime: Lifetime, request: Request) -> Int {
     claim State.apply.calls.size == 1
 
     if request.may_use_reserve() { tx.allow_when_full() }
-    state.apply(request, lifetime.now_with(verdict), tx.now)
+    state.apply(request, lifetime.now_with(has_program, verdict), tx.now)
     state.settings().latest_trial_number()
   })
 }
@@ -142,7 +142,7 @@ fn State.apply(edit self, request: Request, now: Now, at: Moment) {
       == (was_running
         and earlier.trial?.owner == confirmation.operator
         and earlier.trial?.version.number == confirmation.trial
-        and (now.verdict is :not_needed or now.verdict == :accepted(confirmation.trial))
+        and (not now.has_program or now.verdict == :accepted(confirmation.trial))
         and not confirmation.was_sent_ahead)
   }
 

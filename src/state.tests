@@ -4,7 +4,9 @@ import ./refusal { Refusal }
 const epoch = Moment.epoch()
 const by_ann = Confirmation { operator: "ann", trial: 1, was_sent_ahead: false }
 
-fn at(uptime: Duration) -> Now { Now { lifetime_id: "first", uptime, verdict: :not_needed } }
+fn at(uptime: Duration) -> Now {
+  Now { lifetime_id: "first", uptime, has_program: false, verdict: :none_yet }
+}
 
 fn start_at(edit state: State, uptime: Duration) -> Int {
   (schema, draft) = (example_schema(), draft_with(["interface eth0"]))
@@ -86,7 +88,8 @@ test "a new trial first records the one that has lapsed" {
 test "a rejected trial is recorded as that, even if its deadline has passed since" {
   var state = State {}
   expect start_at(edit state, 0s) == 1
-  state.apply(:record_lapse, Now { ..at(each(1s, 1h)), verdict: :rejected(1, "timed out") }, epoch)
+  now = Now { ..at(each(1s, 1h)), has_program: true, verdict: :rejected(1, "timed out") }
+  state.apply(:record_lapse, now, epoch)
   expect state.latest_events(1)[0].line().ends_with("reverted: it couldn't be applied: timed out")
 }
 

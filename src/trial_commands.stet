@@ -79,12 +79,12 @@ pub fn sync(settings: Settings, now: Now) -> Text {
   // **Syncing.** It's accepted just when there's a program, there has been a trial and none is
   // live. It makes a run due just when it's accepted.
   claim succeeds
-    == (now.verdict is not :not_needed
+    == (now.has_program
       and settings.latest_trial_number() > 0
       and settings.running_trial(now) is none)
   claim if succeeds { Machine.forget_given called } else { Machine.forget_given never called }
 
-  if now.verdict is :not_needed { fail refusal("this server has no program to apply settings") }
+  if not now.has_program { fail refusal("this server has no program to apply settings") }
   if not settings.has_had_trial() { fail refusal("there are no settings to apply yet") }
 
   // The confirmed settings would take the trial's place on the machine while it's still live.

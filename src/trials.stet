@@ -127,7 +127,7 @@ pub fn Settings.confirm(edit self, confirmation: Confirmation, now: Now) -> Int 
       and trial.owner == confirmation.operator
       and trial.lifetime_id == now.lifetime_id
       and now.uptime < trial.ends
-      and (now.verdict is :not_needed or now.verdict == :accepted(confirmation.trial))
+      and (not now.has_program or now.verdict == :accepted(confirmation.trial))
       and not confirmation.was_sent_ahead)
   claim if succeeds {
     @trial is none and identical(@confirmed, (old self).live(now))
@@ -137,7 +137,10 @@ pub fn Settings.confirm(edit self, confirmation: Confirmation, now: Now) -> Int 
 
   trial = @running_trial(now) else fail refusal("no trial is running")
   number = trial.version.number
-  if not now.verdict.accepts(number) { fail refusal("trial {number} is still being applied") }
+  if now.has_program and not now.verdict.accepts(number) {
+    fail refusal("trial {number} is still being applied")
+  }
+
   if confirmation.operator != trial.owner {
     fail refusal("only {trial.owner} can confirm this trial")
   }

@@ -2,7 +2,7 @@ import ./examples { draft_with, example_schema, place_of, tree_with }
 import ./refusal { Refusal }
 
 fn at(uptime: Duration, lifetime_id: Str = "first") -> Now {
-  Now { lifetime_id, uptime, verdict: :not_needed }
+  Now { lifetime_id, uptime, has_program: false, verdict: :none_yet }
 }
 
 fn confirm_by(operator: Str, trial: Int) -> Confirmation {
@@ -52,7 +52,12 @@ test "only its owner confirms a trial, and only in time" {
 
 test "a trial can be confirmed only once the machine has accepted that very one" {
   var settings = on_trial()
-  waiting = Now { ..at(101s), verdict: each(:none_yet, :accepted(1), :rejected(1, "timed out")) }
+  waiting = Now {
+    ..at(101s),
+    has_program: true,
+    verdict: each(:none_yet, :accepted(1), :rejected(1, "timed out")),
+  }
+
   expect settings.confirm(confirm_by("ann", 2), waiting) fails Refusal {
     message: "trial 2 is still being applied",
   }
@@ -70,7 +75,7 @@ test "having been sent ahead is the last reason to refuse a confirm" {
   var settings = on_trial()
   for (operator, number, now, reason) in [
     ("ann", 2, at(160s), "no trial is running"),
-    ("ann", 2, Now { ..at(101s), verdict: :none_yet }, "is still being applied"),
+    ("ann", 2, Now { ..at(101s), has_program: true }, "is still being applied"),
     ("bo", 2, at(101s), "only ann can confirm"),
     ("ann", 1, at(101s), "began on another connection"),
     ("ann", 2, at(101s), "was sent before trial 2 was live"),
