@@ -62,7 +62,7 @@ fn Progress.verdict(self) -> Verdict { @latest_verdict }
 
 // Returns the run that's due, if one is.
 fn Progress.next_job(self, settings: Settings, now: Now) -> Job? {
-  // **A new server.** Its empty tree is nobody's choice, so no run is due before the first trial.
+  // **A new server.** No run is due before the first trial.
   claim if result is not none { settings.latest_trial_number() > 0 }
 
   // **Applying.** A run is due until the machine has been given the live revision, with its tree.
@@ -95,24 +95,28 @@ fn Progress.next_job(self, settings: Settings, now: Now) -> Job? {
     }
   }
 
-  if not settings.has_had_trial() { return none }
-
   live = settings.revision(now)
-  if settings.running_trial(now) is none {
-    return if @given != live or @time_to_retry(now) <= 0s {
-      restoring(settings, live)
-    } else {
-      none
-    }
+  match settings.running_trial(now) {
+    // Between trials, the confirmed settings are due once, and again at each retry.
+    none if @owes(live) or @owes_retry(live, now) => restoring(settings, live)
+
+    // However soon a trial follows a start, a revert or a `sync`, the confirmed settings run first.
+    some(_) if @owes(live) and @owes(settings.revision_before_trial()) =>
+      restoring(settings, settings.revision_before_trial())
+
+    // A trial is due once.
+    some(trial) if @owes(live) => Job { revision: live, tree: trial.version.tree, is_trial: true }
+    else => none
   }
+}
 
-  if @given == live { return none }
+// A new server's empty tree is nobody's choice, so it's never owed, even ahead of the first trial.
+fn Progress.owes(self, revision: Revision) -> Bool {
+  revision.has_had_trial() and @given != revision
+}
 
-  // However soon a trial follows a start, a revert or a `sync`, the confirmed settings run first.
-  // But the first trial has none to follow.
-  before = Revision { trial_count: live.trial_count - 1, version_number: settings.confirmed.number }
-  if before.trial_count > 0 and @given != before { return restoring(settings, before) }
-  Job { revision: live, tree: settings.live(now).tree, is_trial: true }
+fn Progress.owes_retry(self, revision: Revision, now: Now) -> Bool {
+  revision.has_had_trial() and @time_to_retry(now) <= 0s
 }
 
 fn Progress.time_to_retry(self, now: Now) -> Duration {
@@ -177,7 +181,7 @@ fn Progress.warning(self, live: Revision) -> Text {
     not @has_apply_flag or live.trial_count == 0 or (@given == live and @has_accepted)
   }
 
-  if not @has_apply_flag or live.trial_count == 0 { return "" }
+  if not @has_apply_flag or not live.has_had_trial() { return "" }
   if @failure is some(failure) {
     return "The machine may not have the live settings: {failure.why}\n"
   }

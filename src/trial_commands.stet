@@ -85,7 +85,9 @@ pub fn sync(settings: Settings, now: Now) -> Text {
   claim if succeeds { Machine.forget_given called } else { Machine.forget_given never called }
 
   if not now.has_program { fail refusal("this server has no program to apply settings") }
-  if not settings.has_had_trial() { fail refusal("there are no settings to apply yet") }
+  if not settings.revision(now).has_had_trial() {
+    fail refusal("there are no settings to apply yet")
+  }
 
   // The confirmed settings would take the trial's place on the machine while it's still live.
   if settings.running_trial(now) is some(trial) {

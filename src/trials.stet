@@ -18,6 +18,9 @@ pub data Version { number: Int, tree: Frozen<Tree> }
 // when a trial is reverted. It does if a `confirm` is still being saved at the deadline.
 pub data Revision { trial_count: Int, version_number: Int }
 
+// Whether a trial had been started on this data by then.
+pub fn Revision.has_had_trial(self) -> Bool { @trial_count > 0 }
+
 pub data Trial { version: Version, owner: Text, lifetime_id: Text, ends: Duration }
 
 pub Trial is store.Row { lifetime_id as "run_id" }
@@ -54,8 +57,6 @@ pub fn Settings.new() -> Settings { Settings {} }
 
 pub fn Settings.latest_trial_number(self) -> Int { @trial_count }
 
-pub fn Settings.has_had_trial(self) -> Bool { @trial_count > 0 }
-
 pub fn Settings.running_trial(self, now: Now) -> read Trial? {
   if @trial is some(trial) and trial.lapse(now) is none { trial } else { none }
 }
@@ -71,6 +72,11 @@ pub fn Settings.revision(self, now: Now) -> Revision {
   Revision { trial_count: @trial_count, version_number: @live(now).number }
 }
 
+// Returns what was live just before the running trial began.
+pub fn Settings.revision_before_trial(self) -> Revision {
+  Revision { trial_count: @trial_count - 1, version_number: @confirmed.number }
+}
+
 // Puts a draft on trial, and returns the trial's number.
 pub fn Settings.start(
   edit self,
@@ -82,6 +88,7 @@ pub fn Settings.start(
 ) -> Int {
   claim if fails { identical(self, old self) }
   claim if succeeds { old @trial is none and @trial?.owner == owner }
+  claim if succeeds { @revision_before_trial() == (old self).revision(now) }
   claim if succeeds {
     @trial is some(trial) and schema_check.has_declared_targets(schema, trial.version.tree.value)
   }
