@@ -13,7 +13,11 @@ pub fn apply_live_settings(take program: Program, lifetime: Lifetime) {
 
   // It makes no run but one that's due.
   claim before carry_out(job: job) {
-    last Machine.next_job returned due and identical(due, some(job))
+    if Machine.job_before_exit called {
+      last Machine.job_before_exit returned final and identical(final, some(job))
+    } else {
+      last Machine.next_job returned due and identical(due, some(job))
+    }
   }
 
   while not tasks.is_canceled() {
@@ -32,15 +36,15 @@ pub fn apply_live_settings(take program: Program, lifetime: Lifetime) {
 // Makes the run that's due before the server exits, if one is, and waits for it.
 pub fn leave_confirmed_settings(take program: Program, lifetime: Lifetime) {
   claim before carry_out(job: job) {
-    last Machine.next_job returned due and identical(due, some(job))
+    last Machine.job_before_exit returned due and identical(due, some(job))
   }
 
-  // Once the server has stopped, no trial is live and no retry is due.
-  stopped = Now { lifetime_id: "", uptime: 0s, has_program: true, verdict: :none_yet }
-  while next_job(stopped) is some(job) { carry_out(edit program, lifetime, job) }
+  while job_before_exit() is some(job) { carry_out(edit program, lifetime, job) }
 }
 
 fn next_job(now: Now) -> Job? { Machine.next_job(database.state().settings(), now) }
+
+fn job_before_exit() -> Job? { Machine.job_before_exit(database.state().settings()) }
 
 fn carry_out(edit program: Program, lifetime: Lifetime, job: Job) {
   // The program gets the job's tree, and the job counts as accepted only if that run succeeded.

@@ -12,6 +12,7 @@ pub shared port Machine = Progress {
   has_program,
   verdict,
   next_job,
+  job_before_exit,
   time_to_retry,
   begin_run,
   end_run,
@@ -108,6 +109,27 @@ fn Progress.next_job(self, settings: Settings, now: Now) -> Job? {
     some(trial) if @owes(live) => Job { revision: live, tree: trial.version.tree, is_trial: true }
     else => none
   }
+}
+
+// Returns the run that's due once the server has stopped. No trial is live by then, and there's no
+// retry.
+fn Progress.job_before_exit(self, settings: Settings) -> Job? {
+  // **A new server.** No run is due before the first trial.
+  claim if result is not none { settings.latest_trial_number() > 0 }
+
+  // **Applying.** A run is due until the machine has been given what's live with no trial running.
+  claim if result is none and settings.latest_trial_number() > 0 {
+    every now: Now {
+      settings.running_trial(now) is not none or @given == settings.revision(now)
+    }
+  }
+
+  claim if result is some(job) {
+    not job.is_trial and identical(job.tree, settings.confirmed.tree)
+  }
+
+  revision = settings.revision_without_trial()
+  if @owes(revision) { restoring(settings, revision) } else { none }
 }
 
 // A new server's empty tree is nobody's choice, so it's never owed, even ahead of the first trial.

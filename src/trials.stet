@@ -77,6 +77,11 @@ pub fn Settings.revision_before_trial(self) -> Revision {
   Revision { trial_count: @trial_count - 1, version_number: @confirmed.number }
 }
 
+// Returns what's live once any trial has been undone.
+pub fn Settings.revision_without_trial(self) -> Revision {
+  Revision { trial_count: @trial_count, version_number: @confirmed.number }
+}
+
 // Puts a draft on trial, and returns the trial's number.
 pub fn Settings.start(
   edit self,
