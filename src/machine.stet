@@ -200,7 +200,7 @@ fn Progress.drop_report(edit self) { _ = @reports.pop_front() }
 fn Progress.warning(self, live: Revision) -> Text {
   // It's never silent about settings that the machine hasn't accepted.
   claim if result.is_empty() {
-    not @has_apply_flag or live.trial_count == 0 or (@given == live and @has_accepted)
+    not @has_apply_flag or live.trial_count <= 0 or (@given == live and @has_accepted)
   }
 
   if not @has_apply_flag or not live.has_had_trial() { return "" }

@@ -8,6 +8,7 @@ pub type Lifetime { id: Text, began: MonotonicTime }
 
 // All that a trial's standing depends on, apart from what's saved.
 pub data Now { lifetime_id: Text, uptime: Duration, has_program: Bool, verdict: Verdict }
+  where has_program or verdict is :none_yet
 
 pub fn Lifetime.begin() -> Lifetime {
   Lifetime { id: codec.hex(Random.bytes(16)), began: Clock.monotonic() }
