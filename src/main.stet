@@ -34,7 +34,12 @@ data Options is cli.Cli {
   apply_timeout: Duration = 30s,  // how long each run of that program may take
 } where apply_timeout > 0s, "--apply-timeout has to be above zero"
 
-// Every change goes through `save_change`, and is asked for by a command or by the watchdog.
+// ## The only ways to the store and to the machine
+// Each claim serves the rules in bold, which README.md names. Where two claims are about one thing,
+// the first says how it's reached and the second says by whom. A call has to pass through both
+// lists, so neither covers the other.
+
+// **Restoring** and **Confirming** are proved of `save_change`, so nothing else changes the store.
 // `attend` is the store's own upkeep.
 claim never uses saved_state.Store except [
   save_change,
@@ -43,13 +48,8 @@ claim never uses saved_state.Store except [
   saved_state.Database.attend,
 ]
 
-claim never uses save_change except [
-  Session.run_command,
-  watchdog.record_lapse,
-  watchdog.record_reports,
-]
-
-// **Signing in.** Only a connection that has signed in can read the store, or cause a change.
+// **Signing in.** The claim above would let a stranger's connection read the store. This one leaves
+// it to operators and the background tasks.
 claim never uses saved_state.Store except [
   talk.serve_operator,
   watchdog.keep_records,
@@ -59,21 +59,40 @@ claim never uses saved_state.Store except [
   saved_state.Database.attend,
 ]
 
+// **Signing in.** An operator is served only by the function that has checked her token.
 claim never uses talk.serve_operator except [talk.handle_connection]
 
-// No connection runs the program. Nothing but a run adds to what's known of the machine, and
-// nothing but a signed-in operator's `sync` forgets it.
+// **Confirming** and **Reviewing.** A change is asked for only where a claim says what it may be.
+claim never uses save_change except [
+  Session.run_command,
+  watchdog.record_lapse,
+  watchdog.record_reports,
+]
+
+// **Applying** and **Accepting.** The program is run, and a run is noted, only where a claim ties
+// the two together.
 claim never uses programs except [applier.carry_out]
 claim never uses Machine.begin_run except [applier.carry_out]
 claim never uses Machine.end_run except [applier.carry_out]
-claim never uses Machine.forget_given except [trial_commands.sync]
-claim never uses Machine.forget_given except [talk.serve_operator]
-claim never uses applier.carry_out except [work_in_background, give_up]
 
+// **A new server.** A run is made only by these two, which claim to make none that isn't due.
 claim never uses applier.carry_out except [
   applier.apply_live_settings,
   applier.leave_confirmed_settings,
 ]
+
+// **A bad program.** The claim above would let a connection call those two, and so hang with the
+// program. This one leaves them to the server's own tasks.
+claim never uses applier.carry_out except [work_in_background, give_up]
+
+// **Syncing.** What the machine was given is forgotten only by `sync`, which is refused in a trial.
+claim never uses Machine.forget_given except [trial_commands.sync]
+
+// **Signing in.** The claim above would let a stranger's connection call `sync`. This one leaves it
+// to operators.
+claim never uses Machine.forget_given except [talk.serve_operator]
+
+// ## Starting and stopping
 
 // The exit code is 2 for a bad option or schema, 3 if the data is in use, 4 if it's damaged, and 1
 // for any other failure.
